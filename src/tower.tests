@@ -1,0 +1,31 @@
+import math { pi }
+import ./helpers { Height, tower_of }
+
+test "a bare tower has the textbook period of a chain of equal springs" {
+  height = each(starting_floors..=max_floors)
+  frequency = 2.0 * bare_stiffness.sqrt() * (pi / F64(4 * height + 2)).sin()
+  expect (tower_of(height).rhythm().period - tau / frequency).abs() < 1e-9
+}
+
+test "every floor slows the rhythm" (height: Height, braced: List<Level>) {
+  var built = tower_of(height, braced)
+  while built.height() < max_floors {
+    before = built.rhythm().period
+    built.add_floor()
+    expect built.rhythm().period > before
+  }
+}
+
+test "every brace quickens the rhythm" (height: Height, braced: List<Level>, level: Level) {
+  var built = tower_of(height, braced)
+  while level < height and built.braces[level] < max_braces {
+    before = built.rhythm().period
+    built.stiffen(level)
+    expect built.rhythm().period < before
+  }
+}
+
+test "a brace does more near the ground" {
+  level = each(1..12)
+  expect tower_of(12, [level - 1]).rhythm().period < tower_of(12, [level]).rhythm().period
+}
