@@ -1,0 +1,61 @@
+// The two settings of the weight that hangs in the penthouse.
+import math { tau }
+
+pub const gravity = 9.81
+
+// The weight never grows, so it has to be tuned more closely as the tower does.
+pub const mass = 0.35  // floors
+
+pub const min_length = 20
+pub const max_length = 500
+pub const length_step = 5
+pub const max_brake = 10
+
+// A share of the damping that would just stop the weight from swinging.
+const damping_per_notch = 0.04
+
+pub type Length = Int where min_length <= it <= max_length  // centimeters
+pub type Brake = Int where 0 <= it <= max_brake
+pub type Adjustment = lengthen | shorten | tighten | loosen
+
+pub data Pendulum { length: Length = 75, brake: Brake = 4 }
+
+// The winch and the brake both stop at the ends of their travel.
+pub fn Pendulum.adjust(edit self, adjustment: Adjustment) {
+  match adjustment {
+    :lengthen => @length = min(@length + length_step, max_length)
+    :shorten => @length = max(@length - length_step, min_length)
+    :tighten => @brake = min(@brake + 1, max_brake)
+    :loosen => @brake = max(@brake - 1, 0)
+  }
+}
+
+pub fn Pendulum.meters(self) -> F64 { F64(@length) / 100.0 }
+
+// In radians a second, for small swings.
+pub fn Pendulum.frequency(self) -> F64 { (gravity / @meters()).sqrt() }
+
+pub fn Pendulum.period(self) -> F64 { tau / @frequency() }
+
+// How hard the brake slows the weight, in m/s² for each m/s that it moves against the roof.
+pub fn Pendulum.drag(self) -> F64 { 2.0 * damping_per_notch * F64(@brake) * @frequency() }
+
+test "a meter of cable swings there and back in two seconds" {
+  expect (Pendulum { length: 100 }.period() - 2.006).abs() < 0.001
+}
+
+test "the winch and the brake stop at their ends" {
+  var weight = Pendulum {}
+  for _ in 0..200 {
+    weight.adjust(:lengthen)
+    weight.adjust(:loosen)
+  }
+
+  expect weight == Pendulum { length: max_length, brake: 0 }
+  for _ in 0..200 {
+    weight.adjust(:shorten)
+    weight.adjust(:tighten)
+  }
+
+  expect weight == Pendulum { length: min_length, brake: max_brake }
+}

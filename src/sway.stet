@@ -1,0 +1,80 @@
+// How a tower moves in the wind, with or without a pendulum. Lengths are in meters.
+import ./calendar
+import ./pendulum { Pendulum, gravity }
+import ./tower { Tower, max_floors }
+
+// The stiffest tower shivers at about 58 radians a second, so these steps are well inside the
+// limit of 2 radians at which the method would blow up.
+const steps_per_tick = 10
+const step_seconds = calendar.tick_time.float_seconds() / F64(steps_per_tick)
+
+// A story's own friction, in seconds. It's slight, so a tower without a pendulum rings on and on.
+const story_friction = 0.01
+
+// The push on the first floor in m/s², for each (m/s)² of wind, and its growth with each level.
+const wind_push = 0.0001
+const exposure_per_level = 0.06
+
+// What a floor's motion recorder reads: its sideways acceleration, in millionths of gravity.
+pub type Motion = Size
+
+// Levels that haven't been built move with the roof, so a new floor joins in without a jolt.
+pub type Sway {
+  pub readonly offsets: [F64; max_floors] = [0.0; max_floors],
+  speeds: [F64; max_floors] = [0.0; max_floors],
+  pub readonly motions: [Motion; max_floors] = [0; max_floors],
+  // Like the floors' offsets, this is measured from the ground and not from the roof.
+  pub readonly weight_offset: F64 = 0.0,
+  weight_speed: F64 = 0.0,
+}
+
+pub fn Sway.new() -> Sway { Sway {} }
+
+pub fn Sway.roof_offset(self) -> F64 { @offsets[max_floors - 1] }
+
+// Moves the tower through one tick of a wind that's given in m/s.
+pub fn Sway.blow(edit self, built: Tower, weight: Pendulum?, wind: F64) {
+  speeds_before = @speeds
+  for _ in 0..steps_per_tick { @step(built, weight, wind) }
+  for level in 0..max_floors {
+    acceleration = (@speeds[level] - speeds_before[level]) / calendar.tick_time.float_seconds()
+    reading = (acceleration.abs() / gravity * 1e6).round()
+    @motions[level] = reading.to_int() else panic("the sway has run away")
+  }
+}
+
+// Changes the speeds first and the offsets after, which keeps a swing from gaining energy.
+fn Sway.step(edit self, built: Tower, weight: Pendulum?, wind: F64) {
+  roof = built.height() - 1
+  var pull_from_above = if weight is some(hanging) { @swing(hanging, roof) } else { 0.0 }
+  for level in reverse 0..built.height() {
+    pull_from_below = @story_pull(built, level)
+    push = wind_push * wind * wind * (1.0 + exposure_per_level * F64(level))
+    @speeds[level] += (push + pull_from_above - pull_from_below) * step_seconds
+    pull_from_above = pull_from_below
+  }
+
+  for level in built.height()..max_floors { @speeds[level] = @speeds[roof] }
+  for level in 0..max_floors { @offsets[level] += @speeds[level] * step_seconds }
+}
+
+// Moves the weight through a step, and returns its pull on the roof.
+fn Sway.swing(edit self, weight: Pendulum, roof: Size) -> F64 {
+  pull = gravity / weight.meters() * (@weight_offset - @offsets[roof])
+    + weight.drag() * (@weight_speed - @speeds[roof])
+  @weight_speed -= pull * step_seconds
+  @weight_offset += @weight_speed * step_seconds
+  pull * pendulum.mass
+}
+
+// How hard a story pulls its floor back over the one below.
+fn Sway.story_pull(self, built: Tower, level: Size) -> F64 {
+  (offset_below, speed_below) = if level == 0 {
+    (0.0, 0.0)
+  } else {
+    (@offsets[level - 1], @speeds[level - 1])
+  }
+
+  lean = @offsets[level] - offset_below
+  built.stiffness(level) * (lean + story_friction * (@speeds[level] - speed_below))
+}

@@ -1,0 +1,70 @@
+import ./helpers { Height, tower_of }
+import ./tower { Level }
+
+fn after_gust(built: Tower, weight: Pendulum?) -> Sway {
+  var moving = Sway.new()
+  for _ in 0..20 { moving.blow(built, weight, 25.0) }
+  moving
+}
+
+// The roof's total motion in the 20 seconds after a gust.
+fn ringing(built: Tower, weight: Pendulum?) -> Int {
+  var moving = after_gust(built, weight), total = 0
+  for _ in 0..400 {
+    moving.blow(built, weight, 0.0)
+    total += moving.motions[built.height() - 1]
+  }
+
+  total
+}
+
+fn Sway.energy(self, built: Tower, weight: Pendulum) -> F64 {
+  lift = (@weight_offset - @roof_offset()).powi(2) / (2.0 * weight.meters())
+  var total = pendulum.mass * (@weight_speed.powi(2) / 2.0 + gravity * lift), below = 0.0
+  for level in 0..built.height() {
+    total += @speeds[level].powi(2) / 2.0
+    total += built.stiffness(level) * (@offsets[level] - below).powi(2) / 2.0
+    below = @offsets[level]
+  }
+
+  total
+}
+
+test "a tower rings at its stated rhythm" (height: Height, braced: List<Level>) {
+  built = tower_of(height, braced)
+  var moving = after_gust(built, none), crossings = List<Int>()
+  for tick in 0..1600 {
+    was_left = moving.roof_offset() < 0.0
+    moving.blow(built, none, 0.0)
+    if was_left and moving.roof_offset() >= 0.0 { crossings.push(tick) }
+  }
+
+  period = F64(crossings[15] - crossings[5]) * calendar.tick_time.float_seconds() / 10.0
+  expect (period - built.rhythm().period).abs() < 0.02
+}
+
+test "in still air, no setting feeds the sway" (
+  height: Height,
+  braced: List<Level>,
+  weight: Pendulum,
+) {
+  built = tower_of(height, braced)
+  var moving = after_gust(built, weight)
+  at_first = moving.energy(built, weight)
+  for _ in 0..400 { moving.blow(built, weight, 0.0) }
+  expect moving.energy(built, weight) < at_first
+}
+
+test "a tuned pendulum stills the tower, and a wrong length or brake does worse" {
+  built = tower_of(12)
+  tuned = ringing(built, Pendulum { length: 255, brake: 3 })
+  expect tuned * 2 < ringing(built, none)
+  expect tuned * 3 < 2 * ringing(built, Pendulum { length: each(120, 500), brake: 3 })
+  expect tuned < ringing(built, Pendulum { length: 255, brake: each(0, 10) })
+}
+
+test "a floor that's added in mid-sway starts right above the old roof" {
+  moving = after_gust(tower_of(8), Pendulum {})
+  expect moving.offsets[7] > 0.0
+  expect moving.offsets[8] == moving.offsets[7] and moving.speeds[8] == moving.speeds[7]
+}
