@@ -1,0 +1,101 @@
+// A season of named storms. All of its wind is drawn in advance from a seed, so nothing that the
+// player does can change a gust.
+import math { pi }
+import random
+import ./calendar { Tick, season_ticks, ticks_per_day }
+
+pub const storm_count = 10
+
+// Each season picks one name for each letter.
+const names = [
+  ["Agnes", "Alf", "Astrid"],
+  ["Bruno", "Bertha", "Basil"],
+  ["Clara", "Cosmo", "Cecil"],
+  ["Dudley", "Doris", "Dagmar"],
+  ["Edith", "Elmer", "Enid"],
+  ["Fergus", "Freya", "Fritz"],
+  ["Greta", "Gustav", "Gladys"],
+  ["Hector", "Hilda", "Horace"],
+  ["Ingrid", "Igor", "Isolde"],
+  ["Jasper", "Juno", "Jethro"],
+]
+
+// Wind speeds are in m/s.
+pub const breeze = 6.0
+const first_strength = 25
+const strength_per_storm = 1
+const strength_spread = 2
+
+// Each storm has its own slot of the season, which leaves a lull after it.
+const opening_calm = 7 * ticks_per_day
+const slot_ticks = (season_ticks - opening_calm) / storm_count
+
+// Between gusts, the wind drops to this share of its strength.
+const lull_share = 0.55
+
+pub type StormId = Int where 0 <= it < storm_count
+
+// No gust is faster than `strength`.
+pub data Storm { name: Text, start: Int, end: Int, strength: Int }
+
+pub type Weather { pub readonly storms: List<Storm>, winds: Frozen<List<F64>> }
+
+pub fn Weather.new(seed: Int) -> Weather {
+  var rng = random.new(seed), storms = List<Storm>()
+  for id in 0..storm_count { storms.push(draw_storm(edit rng, id)) }
+
+  gusts = draw_gusts(edit rng)
+  winds = List.filled_by(season_ticks, tick => {
+    strength = breeze + storms.sum(storm => (F64(storm.strength) - breeze) * storm.fury(tick))
+    strength * (lull_share + (1.0 - lull_share) * gusts[tick])
+  })
+
+  Weather { storms, winds: Frozen.of(winds) }
+}
+
+pub fn Weather.wind(self, tick: Tick) -> F64 { @winds[tick] }
+
+// The storm that answers for the motion at this tick. A tower rings on after the wind has dropped,
+// so a storm stays responsible until the next one arrives.
+pub fn Weather.storm_responsible(self, tick: Tick) -> StormId {
+  for id in reverse 1..storm_count {
+    if @storms[id].start <= tick { return id }
+  }
+
+  0
+}
+
+// The storm that's blowing now, or else the next one.
+pub fn Weather.forecast(self, tick: Tick) -> read Storm? {
+  @storms.first_where(storm => tick < storm.end)
+}
+
+// How hard the storm is blowing, from 0 to 1. It builds, holds, and dies away.
+pub fn Storm.fury(self, tick: Int) -> F64 {
+  if tick < @start or tick >= @end { return 0.0 }
+  min(1.0, 1.5 * (pi * F64(tick - @start) / F64(@end - @start)).sin())
+}
+
+fn draw_storm(edit rng: random.Rng, id: StormId) -> Storm {
+  start = opening_calm + id * slot_ticks + rng.below(3 * ticks_per_day)
+  Storm {
+    name: names[id][rng.below(names[id].size)],
+    start,
+    end: start + rng.between(14 * ticks_per_day, 16 * ticks_per_day),
+    strength: first_strength + id * strength_per_storm + rng.between(0, strength_spread),
+  }
+}
+
+// Returns a gustiness from 0 to 1 for each tick. The gusts' lengths and the gaps between them are
+// uneven, so that they stir a tower of any rhythm.
+fn draw_gusts(edit rng: random.Rng) -> List<F64> {
+  var gusts = List<F64>()
+  while gusts.size < season_ticks {
+    ticks = rng.between(20, 50)
+    peak = 0.7 + 0.3 * rng.float()
+    for at in 0..ticks { gusts.push(peak * (pi * F64(at) / F64(ticks)).sin().powi(2)) }
+    gusts.grow_by(rng.between(0, 30), 0.0)
+  }
+
+  gusts
+}

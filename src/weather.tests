@@ -1,0 +1,31 @@
+test "a seed always gives the same season, and another gives another" {
+  expect Weather.new(7) == Weather.new(7)
+  expect Weather.new(7).winds != Weather.new(8).winds
+}
+
+test "every storm is followed by a lull, inside the season" (seed: Int) {
+  storms = Weather.new(seed).storms
+  expect storms.size == storm_count
+  for id, storm in storms {
+    next_start = storms.get(id + 1)?.start else season_ticks
+    expect 0 < storm.start < storm.end <= next_start - 5 * ticks_per_day
+  }
+}
+
+test "any wind above a breeze is blamed on the storm that's blowing" (seed: Int) {
+  season = Weather.new(seed)
+  for tick in 0..season_ticks {
+    storm = season.storms[season.storm_responsible(tick)]
+    expect 0.0 < season.wind(tick) <= F64(storm.strength)
+    if season.wind(tick) > breeze { expect storm.start <= tick < storm.end }
+  }
+}
+
+test "in a lull, the last storm is blamed and the next is forecast" {
+  season = Weather.new(1)
+  tick = each(season.storms[3].end, season.storms[4].start - 1)
+  expect season.storm_responsible(tick) == 3
+  expect season.forecast(tick) == season.storms[4]
+}
+
+expect Weather.new(1).forecast(season_ticks - 1) is none
