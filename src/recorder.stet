@@ -1,0 +1,66 @@
+// The record of one floor's motion, and how it leaves anyone who lives there feeling.
+import arrays
+import ./sway { Motion }
+import ./weather { StormId, storm_count }
+
+// Nobody minds motion up to a hundredth of gravity.
+pub const comfort_limit = 10_000
+
+// Queasiness is motion above the limit, added up over ticks. Tenants leave at this much.
+pub const unbearable = 600_000
+
+pub type Feeling = steady | queasy | seasick
+
+pub type Recorder {
+  // The latest peak, which lingers so that a floor doesn't feel still in the middle of each swing.
+  pub readonly felt: Motion = 0,
+  // How much of the present queasiness each storm is responsible for.
+  pub readonly doses: [Size; storm_count] = [0; storm_count],
+}
+
+pub fn Recorder.new() -> Recorder { Recorder {} }
+
+// Returns the record after one more tick.
+pub fn Recorder.after(self, motion: Motion, storm: StormId) -> Recorder {
+  // Rough motion always tells, and is put down to the storm that made it and no other.
+  claim if motion > comfort_limit {
+    result.doses[storm] > @doses[storm] and not result.is_steady()
+  }
+
+  claim every other in 0..storm_count { other == storm or result.doses[other] <= @doses[other] }
+
+  // Gentle motion never upsets a floor.
+  claim if motion <= comfort_limit and @is_steady() { result.is_steady() }
+
+  felt = max(motion, @felt - @felt.ceil_div(60))
+  if felt <= comfort_limit { return Recorder { felt, doses: arrays.map(@doses, faded) } }
+
+  var doses = @doses
+  doses[storm] += felt - comfort_limit
+  Recorder { felt, doses }
+}
+
+// From the brink of leaving, it takes about ten quiet days to feel steady again.
+fn faded(dose: Size) -> Size { max(dose - dose / 64 - 500, 0) }
+
+pub fn Recorder.queasiness(self) -> Int { @doses.sum(dose => Int(dose)) }
+
+pub fn Recorder.is_steady(self) -> Bool { @felt <= comfort_limit and @queasiness() == 0 }
+
+pub fn Recorder.feeling(self) -> Feeling {
+  if @is_steady() { :steady } else if @queasiness() < unbearable / 2 { :queasy } else { :seasick }
+}
+
+// Of two storms that did equal harm, the later one is blamed.
+pub fn Recorder.worst_storm(self) -> StormId {
+  claim every dose in @doses { dose <= @doses[result] }
+
+  var worst: StormId = 0
+  for id in 0..storm_count {
+    invariant every earlier in 0..id { @doses[earlier] <= @doses[worst] }
+
+    if @doses[id] >= @doses[worst] { worst = id }
+  }
+
+  worst
+}
