@@ -1,0 +1,90 @@
+// All of a tower's floors, the rent that they've paid and the notices that they've given.
+import ./calendar { Tick }
+import ./floor { Floor }
+import ./sway { Motion }
+import ./tower { max_floors, starting_floors }
+import ./weather { StormId }
+
+const first_floor_rent = 5
+
+pub data Notice { level: Int, storm: StormId, tick: Tick }
+
+pub type Tenants {
+  pub readonly floors: List<Floor>,
+  pub readonly rent_paid: Size = 0,
+  pub readonly notices: List<Notice> = [],
+}
+  claim @floors.size <= max_floors
+
+// A month's rent in coins, which goes up by one a floor, with the view.
+pub fn rent(level: Size) -> Int { first_floor_rent + level }
+
+pub fn Tenants.new() -> Tenants {
+  Tenants { floors: List.filled(starting_floors, Floor.occupied()) }
+}
+
+pub fn Tenants.occupied_floors(self) -> Size { @floors.count(home => home.is_occupied()) }
+
+pub fn Tenants.add_floor(edit self) {
+  require @floors.size < max_floors
+
+  @floors.push(Floor.just_built())
+}
+
+// Lives through one tick.
+pub fn Tenants.live(edit self, motions: [Motion; max_floors], storm: StormId, tick: Tick) {
+  // What happens on a floor follows from its own motion alone.
+  claim @floors.size == old @floors.size
+  claim every level in 0..@floors.size {
+    @floors[level] == (old @floors)[level].after(motions[level], storm, tick).floor
+  }
+
+  // Each payment is counted once, and each departure gives one notice for the right floor.
+  claim @rent_paid == old @rent_paid + rent_from(old @floors, motions, storm, tick, @floors.size)
+  claim @notices == old @notices + notices_from(old @floors, motions, storm, tick, @floors.size)
+
+  for level in 0..@floors.size {
+    invariant @floors.size == old @floors.size
+    invariant every done in 0..level {
+      @floors[done] == (old @floors)[done].after(motions[done], storm, tick).floor
+    }
+
+    invariant every later in level..@floors.size { @floors[later] == (old @floors)[later] }
+    invariant @rent_paid == old @rent_paid + rent_from(old @floors, motions, storm, tick, level)
+    invariant @notices == old @notices + notices_from(old @floors, motions, storm, tick, level)
+
+    outcome = @floors[level].after(motions[level], storm, tick)
+    @floors[level] = outcome.floor
+    if outcome.pays { @rent_paid += rent(level) }
+    if outcome.blames is some(blamed) { @notices.push(Notice { level, storm: blamed, tick }) }
+  }
+}
+
+// What the lowest `count` floors pay in a tick.
+spec fn rent_from(
+  floors: [Floor],
+  motions: [Motion; max_floors],
+  storm: StormId,
+  tick: Tick,
+  count: Int,
+) -> Int {
+  if not (0 < count <= floors.size <= max_floors) { return 0 }
+  level = count - 1
+  rent_from(floors, motions, storm, tick, level)
+    + if floors[level].after(motions[level], storm, tick).pays { rent(level) } else { 0 }
+}
+
+// The notices that the lowest `count` floors give in a tick.
+spec fn notices_from(
+  floors: [Floor],
+  motions: [Motion; max_floors],
+  storm: StormId,
+  tick: Tick,
+  count: Int,
+) -> [Notice] {
+  if not (0 < count <= floors.size <= max_floors) { return [] }
+  level = count - 1
+  below = notices_from(floors, motions, storm, tick, level)
+  blamed = floors[level].after(motions[level], storm, tick).blames else return below
+  below + [Notice { level, storm: blamed, tick }]
+}
