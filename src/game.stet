@@ -1,0 +1,110 @@
+// One season: two towers in the same weather, and the coins that build them.
+import ./calendar { Tick, season_ticks }
+import ./pendulum { Adjustment, Pendulum }
+import ./sway { Sway }
+import ./tenants { Tenants }
+import ./tower { Level, Tower, max_braces, max_floors }
+import ./weather { Weather }
+
+const starting_coins = 30
+
+pub type Work = add_floor | stiffen(Level)
+pub type Refusal = season_over | topped_out | no_such_story | fully_braced | short_by(Int)
+pub type Quote = costs(Int) | refused(Refusal)
+
+pub data Building { sway: Sway = Sway.new(), tenants: Tenants = Tenants.new() }
+
+// The two buildings share one `tower`, so the ghost has every floor and brace that the real one
+// has.
+pub type Game {
+  pub readonly weather: Weather,
+  pub readonly tower: Tower = Tower.new(),
+  pub readonly pendulum: Pendulum = Pendulum {},
+  pub readonly real: Building = Building {},
+  pub readonly ghost: Building = Building {},
+  pub readonly coins: Int = starting_coins,
+  ticks_played: Size = 0,
+}
+  claim @coins >= 0
+  claim @real.tenants.floors.size == @tower.height()
+  claim @ghost.tenants.floors.size == @tower.height()
+
+pub fn Game.new(seed: Int) -> Game { Game { weather: Weather.new(seed) } }
+
+pub fn Game.is_over(self) -> Bool { @ticks_played >= season_ticks }
+
+// The clock stops at the season's last tick.
+pub fn Game.now(self) -> Tick { min(@ticks_played, season_ticks - 1) }
+
+pub fn Game.is_won(self) -> Bool { @is_over() and @real.tenants.occupied_floors() == max_floors }
+
+pub fn Game.tick(edit self) {
+  // Both towers get the season's wind for this tick, and differ only in the pendulum.
+  claim if not (old self).is_over() {
+    identical(@real, (old @real).after(@tower, @pendulum, @weather, (old self).now()))
+      and identical(@ghost, (old @ghost).after(@tower, none, @weather, (old self).now()))
+      and @ticks_played == old @ticks_played + 1
+  }
+
+  // The player gets all of the real tenants' rent, and none of the ghosts'.
+  claim @coins - old @coins == @real.tenants.rent_paid - old @real.tenants.rent_paid
+
+  if @is_over() { return }
+  rent_before = @real.tenants.rent_paid
+  @real = @real.after(@tower, @pendulum, @weather, @now())
+  @ghost = @ghost.after(@tower, none, @weather, @now())
+  @coins += @real.tenants.rent_paid - rent_before
+  @ticks_played += 1
+}
+
+fn Building.after(
+  take self,
+  built: Tower,
+  weight: Pendulum?,
+  season: Weather,
+  tick: Tick,
+) -> Building {
+  var next = self
+  next.sway.blow(built, weight, season.wind(tick))
+  next.tenants.live(next.sway.motions, season.storm_responsible(tick), tick)
+  next
+}
+
+// Retuning is free.
+pub fn Game.adjust(edit self, adjustment: Adjustment) { @pendulum.adjust(adjustment) }
+
+pub fn Game.quote(self, work: Work) -> Quote {
+  if @is_over() { return :refused(:season_over) }
+  match work {
+    :add_floor if @tower.height() == max_floors => :refused(:topped_out)
+    :add_floor => :costs(15 + 5 * @tower.height())
+    :stiffen(level) if level >= @tower.height() => :refused(:no_such_story)
+    :stiffen(level) if @tower.braces[level] == max_braces => :refused(:fully_braced)
+    :stiffen(level) => :costs(8 + 4 * @tower.braces[level])
+  }
+}
+
+pub fn Game.buy(edit self, work: Work) {
+  claim succeeds == ((old self).quote(work) is :costs(price) and price <= old @coins)
+  claim if succeeds {
+    (old self).quote(work) is :costs(price) and @coins == old @coins - price
+  }
+
+  claim if fails { identical(self, old self) }
+
+  cost = match @quote(work) {
+    :costs(coins) => coins
+    :refused(reason) => fail reason
+  }
+
+  if cost > @coins { fail Refusal.short_by(cost - @coins) }
+  @coins -= cost
+  match work {
+    :add_floor => {
+      @tower.add_floor()
+      @real.tenants.add_floor()
+      @ghost.tenants.add_floor()
+    }
+    :stiffen(level) => @tower.stiffen(level)
+  }
+}

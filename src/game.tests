@@ -1,0 +1,90 @@
+import ./calendar { ticks_per_day, ticks_per_month }
+import ./recorder { comfort_limit }
+
+type Move = buy(Work) | adjust(Adjustment)
+
+fn Game.wait(edit self, ticks: Int) {
+  for _ in 0..ticks { @tick() }
+}
+
+// Makes the listed moves in turn, one a day, and starts the list again when it runs out.
+fn Game.make_move(edit self, moves: [Move]) {
+  if moves.is_empty() or @now() % ticks_per_day != 0 { return }
+  match moves[@now() / ticks_per_day % moves.size] {
+    :buy(work) => @buy(work) catch _ {}
+    :adjust(adjustment) => @adjust(adjustment)
+  }
+}
+
+test "the first rent pays for a floor and two braces" {
+  var game = Game.new(1)
+  expect game.buy(:add_floor) fails :short_by(10)
+  game.tick()
+  expect game.coins == 65
+  game.buy(:add_floor)
+  game.buy(:stiffen(1))
+  game.buy(:stiffen(1))
+  expect game.coins == 5 and game.tower.braces == [0, 2, 0, 0, 0, 0]
+}
+
+test "some work is refused at any price" {
+  var game = Game { ..Game.new(1), coins: 10_000 }
+  expect game.buy(:stiffen(5)) fails :no_such_story
+  for _ in 0..3 { game.buy(:stiffen(0)) }
+  expect game.buy(:stiffen(0)) fails :fully_braced
+  for _ in 0..11 { game.buy(:add_floor) }
+  expect game.buy(:add_floor) fails :topped_out
+  game.wait(season_ticks)
+  expect game.buy(:stiffen(1)) fails :season_over
+}
+
+test "nothing moves once the season is over" {
+  var game = Game.new(1)
+  game.wait(season_ticks - 1)
+  expect not game.is_over()
+  game.tick()
+  ended = game
+  game.tick()
+  expect game.is_over() and game == ended
+}
+
+test "retuning changes the real tower and not the ghost" {
+  var left_alone = Game.new(1), retuned = Game.new(1)
+  retuned.adjust(each(Adjustment.all))
+  left_alone.wait(ticks_per_month)
+  retuned.wait(ticks_per_month)
+  expect retuned.ghost == left_alone.ghost and retuned.real != left_alone.real
+}
+
+// This keeps its own books, from nothing but each floor's motion and whether it's lived in.
+test "a whole season's rent and notices add up" (seed: Int, moves: List<Move>) {
+  set_time_limit(120s)
+  var game = Game.new(seed), paid = Set<(Int, Int)>(), shaken_by = Set<(Int, Int)>()
+  for tick in 0..season_ticks {
+    game.make_move(moves)
+    (coins_before, before) = (game.coins, game.real.tenants)
+    game.tick()
+
+    var rent_due = 0, leavers = List<Int>()
+    for level, home in game.real.tenants.floors {
+      receipt = (level, tick / ticks_per_month)
+      if game.real.sway.motions[level] > comfort_limit {
+        expect not home.recorder.is_steady()
+        shaken_by.add((level, game.weather.storms.count(storm => storm.start <= tick) - 1))
+      }
+
+      if home.is_occupied() and home.recorder.is_steady() and not paid.has(receipt) {
+        paid.add(receipt)
+        rent_due += 5 + level
+      }
+
+      if home.is_occupied() and (tick + 1) % ticks_per_month == 0 { expect paid.has(receipt) }
+      if before.floors[level].is_occupied() and not home.is_occupied() { leavers.push(level) }
+    }
+
+    notices = game.real.tenants.notices[before.notices.size..]
+    expect game.coins == coins_before + rent_due
+    expect notices.map(notice => notice.level) == leavers
+    expect notices.all(notice => shaken_by.has((notice.level, notice.storm)))
+  }
+}
