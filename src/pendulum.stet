@@ -6,9 +6,8 @@ pub const gravity = 9.81
 // The weight never grows, so it has to be tuned more closely as the tower does.
 pub const mass = 0.35  // floors
 
-pub const min_length = 20
+pub const min_length = 10
 pub const max_length = 500
-pub const length_step = 5
 pub const max_brake = 10
 
 // A share of the damping that would just stop the weight from swinging.
@@ -18,16 +17,21 @@ pub type Length = Int where min_length <= it <= max_length  // centimeters
 pub type Brake = Int where 0 <= it <= max_brake
 pub type Adjustment = lengthen | shorten | tighten | loosen
 
-pub data Pendulum { length: Length = 75, brake: Brake = 4 }
+pub data Pendulum { length: Length = 56, brake: Brake = 4 }
 
 // The winch and the brake both stop at the ends of their travel.
 pub fn Pendulum.adjust(edit self, adjustment: Adjustment) {
   match adjustment {
-    :lengthen => @length = min(@length + length_step, max_length)
-    :shorten => @length = max(@length - length_step, min_length)
+    :lengthen => @length = min(@length + step_above(@length), max_length)
+    :shorten => @length = max(@length - step_above(@length - 1), min_length)
     :tighten => @brake = min(@brake + 1, max_brake)
     :loosen => @brake = max(@brake - 1, 0)
   }
+}
+
+// A short cable needs finer steps, or the right tuning could fall between two of them.
+fn step_above(length: Int) -> Int {
+  if length < 100 { 2 } else if length < 200 { 5 } else { 10 }
 }
 
 pub fn Pendulum.meters(self) -> F64 { F64(@length) / 100.0 }
@@ -58,4 +62,15 @@ test "the winch and the brake stop at their ends" {
   }
 
   expect weight == Pendulum { length: min_length, brake: max_brake }
+}
+
+test "shortening undoes lengthening" {
+  var weight = Pendulum { length: min_length }
+  while weight.length < max_length {
+    before = weight
+    weight.adjust(:lengthen)
+    weight.adjust(:shorten)
+    expect weight == before
+    weight.adjust(:lengthen)
+  }
 }

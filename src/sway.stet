@@ -9,7 +9,7 @@ const steps_per_tick = 10
 const step_seconds = calendar.tick_time.float_seconds() / F64(steps_per_tick)
 
 // A story's own friction, in seconds. It's slight, so a tower without a pendulum rings on and on.
-const story_friction = 0.01
+pub const story_friction = 0.01
 
 // The push on the first floor in m/s², for each (m/s)² of wind, and its growth with each level.
 const wind_push = 0.0001
