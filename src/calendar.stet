@@ -1,7 +1,7 @@
 // The game's time, which is counted in ticks from the start of the storm season.
 
 pub const tick_time = 50ms
-pub const ticks_per_day = 20
+pub const ticks_per_day = 30
 pub const days_per_month = 28
 pub const ticks_per_month = ticks_per_day * days_per_month
 pub const months = 9

@@ -5,7 +5,7 @@ import ./sway { Motion }
 import ./weather { StormId }
 
 // How long a floor stands empty, at least, when it's new and when it has made someone sick.
-const ticks_to_let = 3 * ticks_per_day
+const ticks_to_let = 7 * ticks_per_day
 const ticks_to_relet = 40 * ticks_per_day
 
 pub type Lease = occupied | vacant(ticks_left: Size)

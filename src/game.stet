@@ -77,10 +77,10 @@ pub fn Game.quote(self, work: Work) -> Quote {
   if @is_over() { return :refused(:season_over) }
   match work {
     :add_floor if @tower.height() == max_floors => :refused(:topped_out)
-    :add_floor => :costs(15 + 5 * @tower.height())
+    :add_floor => :costs(20 + 4 * @tower.height())
     :stiffen(level) if level >= @tower.height() => :refused(:no_such_story)
     :stiffen(level) if @tower.braces[level] == max_braces => :refused(:fully_braced)
-    :stiffen(level) => :costs(8 + 4 * @tower.braces[level])
+    :stiffen(level) => :costs(5 + 3 * @tower.braces[level])
   }
 }
 

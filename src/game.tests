@@ -24,7 +24,7 @@ test "the first rent pays for a floor and two braces" {
   game.buy(:add_floor)
   game.buy(:stiffen(1))
   game.buy(:stiffen(1))
-  expect game.coins == 5 and game.tower.braces == [0, 2, 0, 0, 0, 0]
+  expect game.coins == 12 and game.tower.braces == [0, 2, 0, 0, 0, 0]
 }
 
 test "some work is refused at any price" {

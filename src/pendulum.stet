@@ -4,7 +4,7 @@ import math { tau }
 pub const gravity = 9.81
 
 // The weight never grows, so it has to be tuned more closely as the tower does.
-pub const mass = 0.35  // floors
+pub const mass = 0.6  // floors
 
 pub const min_length = 10
 pub const max_length = 500
@@ -17,7 +17,7 @@ pub type Length = Int where min_length <= it <= max_length  // centimeters
 pub type Brake = Int where 0 <= it <= max_brake
 pub type Adjustment = lengthen | shorten | tighten | loosen
 
-pub data Pendulum { length: Length = 56, brake: Brake = 4 }
+pub data Pendulum { length: Length = 40, brake: Brake = 4 }
 
 // The winch and the brake both stop at the ends of their travel.
 pub fn Pendulum.adjust(edit self, adjustment: Adjustment) {

@@ -40,7 +40,7 @@ pub fn Recorder.after(self, motion: Motion, storm: StormId) -> Recorder {
   Recorder { felt, doses }
 }
 
-// From the brink of leaving, it takes about ten quiet days to feel steady again.
+// From the brink of leaving, it takes about a quiet week to feel steady again.
 fn faded(dose: Size) -> Size { max(dose - dose / 64 - 500, 0) }
 
 pub fn Recorder.queasiness(self) -> Int { @doses.sum(dose => Int(dose)) }

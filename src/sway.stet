@@ -3,16 +3,16 @@ import ./calendar
 import ./pendulum { Pendulum, gravity }
 import ./tower { Tower, max_floors }
 
-// The stiffest tower shivers at about 58 radians a second, so these steps are well inside the
+// The stiffest tower shivers at about 80 radians a second, so these steps are well inside the
 // limit of 2 radians at which the method would blow up.
 const steps_per_tick = 10
 const step_seconds = calendar.tick_time.float_seconds() / F64(steps_per_tick)
 
 // A story's own friction, in seconds. It's slight, so a tower without a pendulum rings on and on.
-pub const story_friction = 0.01
+pub const story_friction = 0.006
 
 // The push on the first floor in m/s², for each (m/s)² of wind, and its growth with each level.
-const wind_push = 0.0001
+const wind_push = 0.000145
 const exposure_per_level = 0.06
 
 // What a floor's motion recorder reads: its sideways acceleration, in millionths of gravity.

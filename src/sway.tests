@@ -57,10 +57,10 @@ test "in still air, no setting feeds the sway" (
 
 test "a tuned pendulum stills the tower, and a wrong length or brake does worse" {
   built = tower_of(12)
-  tuned = ringing(built, Pendulum { length: 255, brake: 3 })
+  tuned = ringing(built, Pendulum { length: 175, brake: 3 })
   expect tuned * 2 < ringing(built, none)
-  expect tuned * 3 < 2 * ringing(built, Pendulum { length: each(120, 500), brake: 3 })
-  expect tuned < ringing(built, Pendulum { length: 255, brake: each(0, 10) })
+  expect tuned * 3 < 2 * ringing(built, Pendulum { length: each(70, 400), brake: 3 })
+  expect tuned < ringing(built, Pendulum { length: 175, brake: each(0, 10) })
 }
 
 test "a floor that's added in mid-sway starts right above the old roof" {

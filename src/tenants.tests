@@ -52,7 +52,7 @@ test "tenants who had no steady moment all month leave without paying" {
 test "an empty floor pays nothing until it's let again" {
   var house = House {}
   house.rest(1)
-  house.shake(3, 4, 20_000)
+  house.shake(2, 4, 20_000)
   house.rest(40)
   expect house.roll.occupied_floors() == 4 and house.roll.rent_paid == 2 * full_rent - 9
   house.rest(1)

@@ -9,8 +9,8 @@ pub const max_floors = 16
 pub const max_braces = 3
 
 // The pull of a bare story, in m/s² for each meter that it leans.
-const bare_stiffness = 256.0
-const stiffness_per_brace = 192.0
+const bare_stiffness = 400.0
+const stiffness_per_brace = 400.0
 
 // Each round shrinks the error in the shape severalfold.
 const shape_rounds = 16

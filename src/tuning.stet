@@ -8,6 +8,7 @@ import ./tower { Rhythm }
 // A curve covers gusts from this many times quicker than the tower to this many times slower.
 const span = 1.5
 const samples_per_band = 16
+const overall_samples = 1000
 
 // Advice is only given when the pendulum's period is off by more than this share. Finer tuning is
 // left to the player.
@@ -33,8 +34,15 @@ pub fn calming(rhythm: Rhythm, weight: Pendulum) -> F64 {
   1.0 - overall_sway(rhythm, weight) / overall_sway(rhythm, none)
 }
 
+// This looks further than a curve does, since a badly tuned weight can push a peak off its end.
 fn overall_sway(rhythm: Rhythm, weight: Pendulum?) -> F64 {
-  curve(rhythm, weight, 32).sum(height => height * height).sqrt()
+  var power = 0.0
+  for sample in 0..overall_samples {
+    frequency = 2.0 * tau / rhythm.period * (F64(sample) + 0.5) / F64(overall_samples)
+    power += squared_response(rhythm, weight, frequency)
+  }
+
+  power.sqrt()
 }
 
 // Compares the pendulum with Warburton's best settings for random gusts.

@@ -22,13 +22,13 @@ const names = [
 
 // Wind speeds are in m/s.
 pub const breeze = 6.0
-const first_strength = 25
-const strength_per_storm = 1
+const first_strength = 27
 const strength_spread = 2
 
-// Each storm has its own slot of the season, which leaves a lull after it.
+// Each storm has its own slot of the season, which leaves a lull after it. The last blows almost
+// until the end, so there's no quiet time in which to finish the tower.
 const opening_calm = 7 * ticks_per_day
-const slot_ticks = (season_ticks - opening_calm) / storm_count
+const slot_ticks = 25 * ticks_per_day
 
 // Between gusts, the wind drops to this share of its strength.
 const lull_share = 0.55
@@ -82,20 +82,24 @@ fn draw_storm(edit rng: random.Rng, id: StormId) -> Storm {
     name: names[id][rng.below(names[id].size)],
     start,
     end: start + rng.between(14 * ticks_per_day, 16 * ticks_per_day),
-    strength: first_strength + id * strength_per_storm + rng.between(0, strength_spread),
+    strength: first_strength + id / 2 + rng.between(0, strength_spread),
   }
 }
 
-// Returns a gustiness from 0 to 1 for each tick. The gusts' lengths and the gaps between them are
-// uneven, so that they stir a tower of any rhythm.
+// Returns a gustiness from 0 to 1 for each tick. A gust hits quickly and fades slowly, which stirs
+// a tower of any rhythm, but a slow one most. That's what makes braces worth buying.
 fn draw_gusts(edit rng: random.Rng) -> List<F64> {
   var gusts = List<F64>()
   while gusts.size < season_ticks {
-    ticks = rng.between(20, 50)
-    peak = 0.7 + 0.3 * rng.float()
-    for at in 0..ticks { gusts.push(peak * (pi * F64(at) / F64(ticks)).sin().powi(2)) }
-    gusts.grow_by(rng.between(0, 30), 0.0)
+    (rise, fade) = (rng.between(10, 20), rng.between(25, 90))
+    peak = 0.8 + 0.2 * rng.float()
+    for at in 0..rise { gusts.push(peak * ease(at, rise)) }
+    for at in reverse 0..=fade { gusts.push(peak * ease(at, fade)) }
+    gusts.grow_by(rng.between(0, 25), 0.0)
   }
 
   gusts
 }
+
+// Rises smoothly from 0 to 1 as `at` goes from 0 to `ticks`.
+fn ease(at: Int, ticks: Int) -> F64 { (pi / 2.0 * F64(at) / F64(ticks)).sin().powi(2) }

@@ -3,12 +3,12 @@ test "a seed always gives the same season, and another gives another" {
   expect Weather.new(7).winds != Weather.new(8).winds
 }
 
-test "every storm is followed by a lull, inside the season" (seed: Int) {
+test "the storms fit in the season, with lulls between them" (seed: Int) {
   storms = Weather.new(seed).storms
   expect storms.size == storm_count
   for id, storm in storms {
-    next_start = storms.get(id + 1)?.start else season_ticks
-    expect 0 < storm.start < storm.end <= next_start - 5 * ticks_per_day
+    expect 0 < storm.start < storm.end < season_ticks
+    if storms.get(id + 1) is some(next) { expect storm.end <= next.start - 5 * ticks_per_day }
   }
 }
 
