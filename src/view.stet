@@ -3,6 +3,7 @@ import extra/term_ui as ui
 import extra/tui { Run, Style }
 import ./app { App }
 import ./calendar
+import ./scene
 import ./words
 
 const min_columns = 80
@@ -32,7 +33,7 @@ pub fn show(edit app: App) {
 
 fn play(edit app: App) {
   header(app)
-  ui.spacer()
+  ui.canvas((edit frame) => scene.draw(edit frame, app.game, app.selected))
   news_line(app)
   key_line()
 
