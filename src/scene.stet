@@ -3,12 +3,13 @@ import extra/tui { Frame, Style }
 import ./floor { Floor }
 import ./game { Building, Game }
 import ./paint { Paint }
+import ./penthouse
 import ./recorder { Feeling }
 import ./sky { Sky }
 import ./tower { Braces, Level, max_floors }
 
 const street: Paint = (44, 46, 58)
-const penthouse_rows = 4
+const penthouse_rows = penthouse.rows + 1  // with its roof
 const label_columns = 4
 
 // The left eighths of a cell, which let a wall move by less than a column.
@@ -60,6 +61,7 @@ pub fn draw(edit frame: Frame, season: Game, selected: Level) {
   real.draw_numbers(edit frame, season.tower.height(), selected)
   ghost.draw_building(edit frame, season.ghost, season.tower.braces)
   real.draw_building(edit frame, season.real, season.tower.braces)
+  real.draw_penthouse(edit frame, season)
 }
 
 // The top row of a floor.
@@ -101,6 +103,21 @@ fn Site.draw_building(self, edit frame: Frame, building: Building, braces: [Brac
 
   (name, ink) = if @is_ghost { ("no pendulum", paint.mist) } else { ("your tower", paint.gold) }
   frame.put(@left + (@width - name.size) / 2, @sky.rows, name, paint.style(ink, street))
+}
+
+fn Site.draw_penthouse(self, edit frame: Frame, season: Game) {
+  moving = season.real.sway
+  column = (@wall(moving.roof_offset()) + 4).floor_div(8)
+  top = @row(season.tower.height() - 1) - penthouse_rows
+  inside = @width - 2
+  frame.put(column, top, "╭{"─".repeat(inside)}╮", paint.style(paint.mist, @sky.paint(top)))
+
+  swing = (moving.weight_offset - moving.roof_offset()) * @columns_per_meter
+  for at, line in penthouse.picture(season.pendulum, eased(swing, F64(inside) / 2.0), inside) {
+    row = top + 1 + at
+    frame.put(column, row, "│{line}│", paint.style(paint.mist, @sky.paint(row)))
+    frame.put(column + 1, row, line, paint.style(paint.gold, @sky.paint(row)))
+  }
 }
 
 fn Site.wall_paint(self, home: Floor, level: Size) -> Paint {

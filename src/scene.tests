@@ -32,3 +32,5 @@ test "it can be drawn at any size" (columns: u8, rows: u8) {
   var frame = Frame.new((Int(columns), Int(rows)))
   draw(edit frame, after_ticks(400), 0)
 }
+
+test "only the real tower has a penthouse" { expect picture(Game.new(1)).count("╭") == 1 }
