@@ -3,6 +3,7 @@ import extra/term_ui as ui
 import extra/tui { Run, Style }
 import ./app { App }
 import ./calendar
+import ./dashboard
 import ./scene
 import ./words
 
@@ -33,7 +34,11 @@ pub fn show(edit app: App) {
 
 fn play(edit app: App) {
   header(app)
-  ui.canvas((edit frame) => scene.draw(edit frame, app.game, app.selected))
+  ui.row(height: :fill, () => {
+    ui.canvas((edit frame) => scene.draw(edit frame, app.game, app.selected))
+    dashboard.show(app.game, app.selected)
+  })
+
   news_line(app)
   key_line()
 

@@ -72,3 +72,35 @@ test "the game waits while the terminal is too small, and can still be quit" {
   _ = screen.press("q")
   expect screen.app.game.now() == 0 and screen.session.has_quit()
 }
+
+test "a new floor puts the pendulum out of tune, until it's lengthened" {
+  var screen = started()
+  expect screen.wait(1).contains("In tune")
+  expect screen.press("a").contains("lengthen it")
+  expect screen.press(right.repeat(6)).contains("In tune")
+}
+
+test "the price shown is the price paid" {
+  var screen = started()
+  expect screen.wait(1).contains("Add a floor          40 coins")
+  expect screen.press("a").contains("Stiffen 1 (0/3)       5 coins")
+  expect screen.press("s").contains("Stiffen 1 (1/3)       8 coins")
+  expect screen.app.game.coins == 65 - 40 - 5
+}
+
+// Builds as fast as it can and never retunes, until this many tenants have left.
+fn Screen.neglect(edit self, notices: Size) {
+  while @app.game.real.tenants.notices.size < notices and not @app.game.is_over() {
+    @app.game.buy(:add_floor) catch _ {}
+    @app.advance()
+  }
+}
+
+test "a notice on the screen names the floor and the storm that emptied it" {
+  var screen = started()
+  screen.neglect(notices: 1)
+  expect not screen.app.game.real.tenants.floors[8].is_occupied()
+  expect screen.text().contains("Storm Cosmo          1 day to go")
+  expect screen.text().contains("Floor 9 blames Cosmo")
+  expect screen.text().contains(`Nov 19, floor 9: "Storm Cosmo made us seasick. We're leaving."`)
+}

@@ -1,11 +1,17 @@
 // How the game's events and amounts are put to the player.
 import ./calendar
+import ./floor { Floor }
 import ./game { Refusal }
+import ./pendulum { Adjustment }
 import ./tenants { Notice }
 import ./tower { max_floors }
 import ./weather { Weather }
 
 pub fn coins(amount: Int) -> Text { amount.with_noun("coin", "coins") }
+
+pub fn days(ticks: Int) -> Text {
+  ticks.ceil_div(calendar.ticks_per_day).with_noun("day", "days")
+}
 
 pub fn seconds(period: F64) -> Text { "{period.to_fixed(2)} s" }
 
@@ -22,4 +28,27 @@ pub fn refusal(reason: Refusal) -> Text {
     :fully_braced => "That story is as stiff as it gets. Pick another with ↑ and ↓."
     :short_by(amount) => "You're {coins(amount)} short. Rent is due on the 1st."
   }
+}
+
+pub table advice(adjustment: Adjustment?) -> Str {
+  some(:lengthen) => "Swings too fast: lengthen it →"
+  some(:shorten)  => "Swings too slowly: shorten it ←"
+  some(:tighten)  => "The brake is too loose: press +"
+  some(:loosen)   => "The brake is too tight: press -"
+  none            => "In tune"
+}
+
+pub fn tenancy(home: Floor) -> Text {
+  match (home.lease, home.recorder.feeling()) {
+    (:occupied, :steady) => "Steady"
+    (:occupied, :queasy) => "Queasy"
+    (:occupied, :seasick) => "Seasick!"
+    (:vacant(0), _) => "Too shaky to let"
+    (:vacant(ticks_left), _) => "To let in {days(ticks_left)}"
+  }
+}
+
+pub fn rent_state(home: Floor, now: calendar.Tick) -> Str {
+  if home.has_paid(calendar.month(now)) { return ", paid" }
+  if home.is_occupied() and not home.recorder.is_steady() { ", held back" } else { "" }
 }
