@@ -88,7 +88,7 @@ fn Site.draw_numbers(self, edit frame: Frame, height: Size, selected: Level) {
     }
 
     number = "{level + 1}".pad_start(2) + if level == selected { "▸" } else { " " }
-    frame.put(0, @row(level), number, paint.style(ink, @sky.paint(@row(level))))
+    frame.put(0, @row(level), number, paint.style(ink, @sky.behind(0, @row(level))))
   }
 }
 
@@ -101,7 +101,7 @@ fn Site.draw_building(self, edit frame: Frame, building: Building, braces: [Brac
     }
   }
 
-  (name, ink) = if @is_ghost { ("no pendulum", paint.mist) } else { ("your tower", paint.gold) }
+  (name, ink) = if @is_ghost { ("ghost tower", paint.mist) } else { ("your tower", paint.gold) }
   frame.put(@left + (@width - name.size) / 2, @sky.rows, name, paint.style(ink, street))
 }
 
@@ -129,9 +129,10 @@ fn Site.wall_paint(self, home: Floor, level: Size) -> Paint {
 // Draws a solid row with `front` cut out of it. Reverse video keeps it solid with colors off.
 fn Site.draw_slab(self, edit frame: Frame, wall: Int, row: Int, front: Str, ink: Paint) {
   (column, edge) = (wall.floor_div(8), eighths[wall.floor_mod(8)])
-  style = paint.style(ink, @sky.paint(row))
+  style = paint.style(ink, @sky.behind(column, row))
   frame.put(column, row, edge + front, Style { ..style, reverse: true })
-  if edge != " " { frame.put(column + 1 + front.char_count(), row, edge, style) }
+  right = column + 1 + front.char_count()
+  frame.put(right, row, edge, paint.style(ink, @sky.behind(right, row)))
 }
 
 fn facade(home: Floor, braces: Braces, columns: Int, shows_tenant: Bool) -> Text {

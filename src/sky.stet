@@ -10,7 +10,9 @@ const horizon: Paint = (88, 56, 104)
 const storm_cloud: Paint = (30, 35, 44)
 const shadow: Paint = (20, 20, 36)
 
-// The stars, the skyline and the rain are scattered the same way in every frame.
+const skyline = [1, 3, 2, 1, 2, 3, 1, 2, 4, 1, 2]  // rows
+
+// The stars, the city's lights and the rain are scattered the same way in every frame.
 const scatter_seed = 3
 
 pub data Sky { rows: Size, fury: F64 }
@@ -75,9 +77,18 @@ fn Sky.put_faint(self, edit frame: Frame, column: Int, row: Int, mark: Str, stre
 fn Sky.draw_skyline(self, edit frame: Frame) {
   var rng = random.new(scatter_seed)
   lit = paint.style(paint.mix(shadow, paint.gold, 0.6), shadow)
-  for column in 0..frame.columns by 3 {
-    for row in @rows - rng.between(1, 3)..@rows {
-      frame.put(column, row, if rng.chance(0.5) { " · " } else { "   " }, lit)
+  for column in 0..frame.columns {
+    for row in @skyline_top(column)..@rows {
+      frame.put(column, row, if rng.chance(0.2) { "·" } else { " " }, lit)
     }
   }
+}
+
+fn Sky.skyline_top(self, column: Int) -> Int {
+  @rows - skyline[(column / 3).floor_mod(skyline.size)]
+}
+
+// The color that shows around anything that covers only part of a cell.
+pub fn Sky.behind(self, column: Int, row: Int) -> Paint {
+  if row >= @skyline_top(column) { shadow } else { @paint(row) }
 }

@@ -63,8 +63,8 @@ fn is_typed(any_of: Str) -> Bool { any_of.char_list().any(key => ui.is_pressed(:
 
 fn header(app: App) {
   game = app.game
-  bar = Style { reverse: true, bold: true }
-  ui.row(gap: 3, padding: (1, 0), style: bar, () => {
+  bar = Style { bold: true }
+  ui.row(gap: 3, padding: (1, 0), style: Style { reverse: true }, () => {
     ui.label("Pendulum in the Penthouse", style: bar, width: :fill)
     ui.label(if app.is_paused { "PAUSED" } else if app.is_fast { "FAST" } else { "" }, style: bar)
     ui.label(calendar.date(game.now()).pad_end(6), style: bar)
