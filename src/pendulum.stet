@@ -17,7 +17,7 @@ pub type Length = Int where min_length <= it <= max_length  // centimeters
 pub type Brake = Int where 0 <= it <= max_brake
 pub type Adjustment = lengthen | shorten | tighten | loosen
 
-pub data Pendulum { length: Length = 40, brake: Brake = 4 }
+pub data Pendulum { length: Length = 40, brake: Brake = 6 }
 
 // The winch and the brake both stop at the ends of their travel.
 pub fn Pendulum.adjust(edit self, adjustment: Adjustment) {

@@ -53,8 +53,8 @@ pub fn advice(rhythm: Rhythm, weight: Pendulum) -> Adjustment? {
   if weight.period() > best_period * (1.0 + period_tolerance) { return :shorten }
 
   best_drag = mass_ratio.sqrt() * weight.frequency()
-  if weight.drag() < best_drag * 0.6 { return :tighten }
-  if weight.drag() > best_drag * 1.7 { return :loosen }
+  if weight.drag() < best_drag * 0.7 { return :tighten }
+  if weight.drag() > best_drag * 1.4 { return :loosen }
   none
 }
 

@@ -56,3 +56,7 @@ test "the winch can tune the quickest towers and the slowest" {
   braced: List<Level> = List.filled_by(each(0..=15), count => count % 5)
   expect follow_advice(tower_of(each(5, 16), braced).rhythm(), Pendulum {}).brake > 0
 }
+
+test "the first day's brake is too tight for a finished tower" {
+  expect follow_advice(tower_of(16).rhythm(), Pendulum {}).brake < Pendulum {}.brake
+}

@@ -53,7 +53,7 @@ test "the arrows pick the story to stiffen, and stop at the tower's ends" {
 test "single keys retune the pendulum" {
   var screen = started()
   _ = screen.press(right + right + left + "+=+-")
-  expect screen.app.game.pendulum == Pendulum { length: 42, brake: 6 }
+  expect screen.app.game.pendulum == Pendulum { length: 42, brake: 8 }
 }
 
 test "space stops the clock, and f speeds it up" {
