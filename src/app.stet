@@ -9,6 +9,9 @@ const fast_forward_ticks = 4
 
 pub data News { text: Text, is_bad: Bool, until: Int }
 
+// The clock stops while a page is open.
+pub type Page = help | notices | confirm_quit | summary
+
 pub data App {
   seed: u32,
   game: Game,
@@ -16,9 +19,18 @@ pub data App {
   is_paused: Bool = false,
   is_fast: Bool = false,
   news: News? = none,
+  page: Page? = :help,
 }
 
 pub fn App.new(seed: u32) -> App { App { seed, game: Game.new(seed) } }
+
+pub fn App.next_season(self) -> App { App { ..App.new(@seed +% 1), page: none } }
+
+pub fn App.same_season(self) -> App { App { ..App.new(@seed), page: none } }
+
+pub fn App.close_page(edit self) {
+  @page = if @game.is_over() { :summary } else { none }
+}
 
 // Moves the game on by one beat of the screen's timer.
 pub fn App.advance(edit self) {
@@ -26,13 +38,19 @@ pub fn App.advance(edit self) {
   notices_before = @game.real.tenants.notices.size
   for _ in 0..(if @is_fast { fast_forward_ticks } else { 1 }) { @game.tick() }
 
+  if @game.is_over() { @page = :summary }
   if @news is some(shown) and @game.now() >= shown.until { @news = none }
   rent = @game.real.tenants.rent_paid - rent_before
   if @game.real.tenants.notices[notices_before..].last() is some(notice) {
     @announce(words.notice(notice, @game.weather), is_bad: true)
-  } else if rent > 0 {
+  } else if rent > 0 and not @has_fresh_notice() {
     @announce("Rent comes in: {words.coins(rent)}.")
   }
+}
+
+// Late rent comes in just after a storm, and mustn't push a notice off the screen unread.
+fn App.has_fresh_notice(self) -> Bool {
+  @game.real.tenants.notices.last() is some(notice) and @game.now() < notice.tick + news_ticks
 }
 
 pub fn App.buy(edit self, work: Work) {

@@ -4,6 +4,7 @@ import extra/tui { Run, Style }
 import ./app { App }
 import ./calendar
 import ./dashboard
+import ./pages
 import ./scene
 import ./words
 
@@ -17,6 +18,7 @@ const key_hints = [
   ("←→", "length"),
   ("-+", "brake"),
   ("space", "pause"),
+  ("?", "help"),
   ("q", "quit"),
 ]
 
@@ -24,12 +26,11 @@ pub fn show(edit app: App) {
   ui.with_size((columns, rows) => {
     if columns < min_columns or rows < min_rows {
       ui.text("The game is paused until the terminal is at least {min_columns} by {min_rows}.")
+      if is_typed("q") { ui.quit() }
     } else {
       play(edit app)
     }
   })
-
-  if is_typed("q") { ui.quit() }
 }
 
 fn play(edit app: App) {
@@ -42,6 +43,7 @@ fn play(edit app: App) {
   news_line(app)
   key_line()
 
+  if app.page is some(page) { return pages.show(edit app, page) }
   handle_keys(edit app)
   if not app.is_paused and ui.every("tick", calendar.tick_time) { app.advance() }
 }
@@ -57,6 +59,9 @@ fn handle_keys(edit app: App) {
   if is_typed("-_") { app.game.adjust(:loosen) }
   if is_typed(" ") { app.is_paused = not app.is_paused }
   if is_typed("f") { app.is_fast = not app.is_fast }
+  if is_typed("n") { app.page = :notices }
+  if is_typed("?") { app.page = :help }
+  if is_typed("q") { app.page = :confirm_quit }  // It's right next to a and s.
 }
 
 fn is_typed(any_of: Str) -> Bool { any_of.char_list().any(key => ui.is_pressed(:char(key))) }

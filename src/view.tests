@@ -30,7 +30,7 @@ fn Screen.wait(edit self, beats: Int) -> Text {
 
 fn started() -> Screen {
   var screen = Screen {}
-  _ = screen.text()
+  _ = screen.press("\r")
   screen
 }
 
@@ -103,4 +103,54 @@ test "a notice on the screen names the floor and the storm that emptied it" {
   expect screen.text().contains("Storm Cosmo          1 day to go")
   expect screen.text().contains("Floor 9 blames Cosmo")
   expect screen.text().contains(`Nov 19, floor 9: "Storm Cosmo made us seasick. We're leaving."`)
+}
+
+test "the game opens with all of its instructions, and waits" {
+  var screen = Screen {}
+  expect screen.wait(5).contains("Build to 16 floors") and screen.text().contains("Press Enter")
+  expect screen.app.game.now() == 0
+}
+
+test "a page stops the clock and the building keys, until it's closed" {
+  var screen = started()
+  _ = screen.press(each("?", "n", "q") + "s")
+  _ = screen.wait(5)
+  expect screen.app.game == App.new(1).game and not screen.session.has_quit()
+  _ = screen.press("\x1b")
+  _ = screen.wait(5)
+  expect screen.app.game.now() == 5
+}
+
+test "every notice can be read, however many there are" {
+  var screen = started()
+  screen.neglect(notices: 16)
+  var seen = screen.press("n")
+  for _ in 0..5 { seen.add(screen.press(down)) }
+  notices = screen.app.game.real.tenants.notices
+  expect notices.size >= 16
+  expect notices.all(notice => seen.contains(words.notice(notice, screen.app.game.weather)))
+  expect not screen.press("\r").contains("newest first")
+}
+
+test "the season ends with a summary, from which another can be played" {
+  var screen = started()
+  screen.neglect(notices: 1000)
+  expect screen.text().contains("Season 1 is over") and screen.text().contains("The tower stopped")
+  expect screen.press("n\r").contains("Season 1 is over")
+  (key, seed) = each(("r", 1), ("\r", 2))
+  _ = screen.press(key)
+  expect screen.app.game == App.new(u32(seed)).game and screen.app.page is none
+}
+
+test "no keys break the screen" (choices: List<u8>, extra_columns: u8, extra_rows: u8) {
+  set_time_limit(120s)
+  var screen = Screen { session: ui.Session.new((80 + Int(extra_columns), 24 + extra_rows / 4)) }
+  _ = screen.text()
+  for choice in choices.first_items(40) {
+    events = screen.session.active_events()
+    screen.session.send_event(events[choice % events.size])
+    _ = screen.wait(1)
+    expect screen.app.selected < screen.app.game.tower.height()
+    if screen.session.has_quit() { break }
+  }
 }

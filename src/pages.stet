@@ -1,0 +1,113 @@
+// The pages that open over the game, and their keys.
+import extra/term_ui as ui
+import extra/tui { Style }
+import ./app { App, Page }
+import ./game { Building, Game }
+import ./tower { max_floors }
+import ./words
+
+const prompt = Style { color: :cyan, bold: true }
+
+const instructions = """
+  Build to {max_floors} floors, and have them all occupied at the end of May.
+
+  ^_^  Steady tenants pay rent once a month.
+  o_O  Queasy ones hold it back until their floor settles.
+  @~@  Seasick ones are about to leave, and the floor is slow to relet.
+
+  Each floor slows the tower's rhythm, and each brace quickens it, so
+  keep retuning the pendulum. Make the chart's two gold humps low and
+  level. The peak behind them is the ghost tower, which has no pendulum.
+  A tall tower needs braces too, and they do most near the ground.
+
+  a    add a floor             ← →  shorten or lengthen the pendulum
+  ↑ ↓  pick a story            - +  loosen or tighten its brake
+  s    stiffen that story      n    read the tenants' notices
+  f    fast forward            space  pause (you can still work)
+  """
+
+pub fn show(edit app: App, page: Page) {
+  match page {
+    :help => help(edit app)
+    :notices => notices(edit app)
+    :confirm_quit => confirm_quit(edit app)
+    :summary => summary(edit app)
+  }
+}
+
+fn box(title: Str, width: Size, keys: Str, children: fn()) {
+  ui.dialog(title, title, width: :fixed(width), gap: 1, () => {
+    children()
+    ui.label(keys, style: prompt, align: :center)
+  })
+}
+
+fn handle_leaving(edit app: App) {
+  if ui.is_pressed(:enter) or ui.is_pressed(:escape) or ui.is_pressed(:char(' ')) {
+    app.close_page()
+  }
+
+  if ui.is_pressed(:char('q')) { app.page = :confirm_quit }
+}
+
+fn help(edit app: App) {
+  box("Storm season {app.seed}", 76, "Press Enter to play", () => {
+    ui.text(instructions)
+    handle_leaving(edit app)
+  })
+}
+
+fn notices(edit app: App) {
+  lines = app.game.real.tenants.notices.map(notice => words.notice(notice, app.game.weather))
+  box("Notices, newest first", 76, "↑↓ scroll   Enter close", () => {
+    if lines.is_empty() {
+      ui.label("Nobody has left.")
+    } else {
+      ui.scroll_list("notices", lines.size, height: :at_most(14), at => {
+        ui.label(lines[lines.size - 1 - at])
+      })
+    }
+
+    handle_leaving(edit app)
+  })
+}
+
+fn confirm_quit(edit app: App) {
+  box("Quit?", 40, "y quit   n keep playing", () => {
+    ui.label("This tower won't be saved.", align: :center)
+    if ui.is_pressed(:char('y')) { ui.quit() }
+    if ui.is_pressed(:char('n')) or ui.is_pressed(:escape) { app.close_page() }
+  })
+}
+
+fn summary(edit app: App) {
+  box("Season {app.seed} is over", 60, "Enter next season   r replay   n notices   q quit", () => {
+    ui.text(verdict(app.game), style: Style { bold: true }, align: :center)
+    ui.column(() => {
+      ui.label("                Occupied      Notices    Rent paid", style: Style { dim: true })
+      score_line("Your tower", app.game.real)
+      score_line("Ghost tower", app.game.ghost)
+    })
+
+    if ui.is_pressed(:enter) { app = app.next_season() }
+    if ui.is_pressed(:char('r')) { app = app.same_season() }
+    if ui.is_pressed(:char('n')) { app.page = :notices }
+    if ui.is_pressed(:char('q')) { ui.quit() }
+  })
+}
+
+fn verdict(season: Game) -> Text {
+  if season.is_won() {
+    "You win: {max_floors} floors, and a light on in every one!"
+  } else if season.tower.height() == max_floors {
+    "You topped out, but some floors stand empty."
+  } else {
+    "The tower stopped at {season.tower.height()} of its {max_floors} floors."
+  }
+}
+
+fn score_line(name: Str, building: Building) {
+  roll = building.tenants
+  scores = [roll.occupied_floors(), roll.notices.size, roll.rent_paid]
+  ui.label(name.pad_end(11) + scores.map(score => "{score}".pad_start(13)).join(""))
+}
