@@ -108,7 +108,7 @@ fn prices(season: Game, selected: Level) {
 fn price_tag(season: Game, title: Str, work: Work) {
   match season.quote(work) {
     :costs(price) => spread(title, words.coins(price), Style { dim: price > season.coins })
-    :refused(_) => spread(title, "done", Style { dim: true })
+    :refused(_) => spread(title, "--", Style { dim: true })
   }
 }
 

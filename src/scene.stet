@@ -11,6 +11,7 @@ import ./tower { Braces, Level, max_floors }
 const street: Paint = (44, 46, 58)
 const penthouse_rows = penthouse.rows + 1  // with its roof
 const label_columns = 4
+const widest_swing = 4.0  // columns
 
 // The left eighths of a cell, which let a wall move by less than a column.
 const eighths = [" ", "▏", "▎", "▍", "▌", "▋", "▊", "▉"]
@@ -70,7 +71,8 @@ fn Site.row(self, level: Int) -> Int { @sky.rows - (level + 1) * @floor_rows }
 // Where a floor's left wall is, in eighths of a column. The widest swings are eased to fit the
 // plot.
 fn Site.wall(self, offset: F64) -> Int {
-  lean = eased(offset * @columns_per_meter, F64(@width) * 0.55)
+  room = F64(@width) * if offset < 0.0 { 0.3 } else { 0.5 }  // There's more downwind.
+  lean = eased(offset * @columns_per_meter, room)
   @left * 8 + (lean * 8.0).round().to_int_clamped(-8 * @width, 8 * @width)
 }
 
@@ -113,7 +115,7 @@ fn Site.draw_penthouse(self, edit frame: Frame, season: Game) {
   frame.put(column, top, "╭{"─".repeat(inside)}╮", paint.style(paint.mist, @sky.paint(top)))
 
   swing = (moving.weight_offset - moving.roof_offset()) * @columns_per_meter
-  for at, line in penthouse.picture(season.pendulum, eased(swing, F64(inside) / 2.0), inside) {
+  for at, line in penthouse.picture(season.pendulum, eased(swing, widest_swing), inside) {
     row = top + 1 + at
     frame.put(column, row, "│{line}│", paint.style(paint.mist, @sky.paint(row)))
     frame.put(column + 1, row, line, paint.style(paint.gold, @sky.paint(row)))
