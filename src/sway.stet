@@ -26,6 +26,7 @@ pub type Sway {
   // Like the floors' offsets, this is measured from the ground and not from the roof.
   pub readonly weight_offset: F64 = 0.0,
   weight_speed: F64 = 0.0,
+  cable: F64 = 0.0,  // its length during the last tick
 }
 
 pub fn Sway.new() -> Sway { Sway {} }
@@ -34,6 +35,7 @@ pub fn Sway.roof_offset(self) -> F64 { @offsets[max_floors - 1] }
 
 // Moves the tower through one tick of a wind that's given in m/s.
 pub fn Sway.blow(edit self, built: Tower, weight: Pendulum?, wind: F64) {
+  if weight is some(hanging) { @winch_to(hanging.meters()) }
   speeds_before = @speeds
   for _ in 0..steps_per_tick { @step(built, weight, wind) }
   for level in 0..max_floors {
@@ -41,6 +43,16 @@ pub fn Sway.blow(edit self, built: Tower, weight: Pendulum?, wind: F64) {
     reading = (acceleration.abs() / gravity * 1e6).round()
     @motions[level] = reading.to_int() else panic("the sway has run away")
   }
+}
+
+// Shortening the cable draws the weight toward the middle, by enough that its swing gains no
+// energy.
+fn Sway.winch_to(edit self, cable: F64) {
+  if cable < @cable {
+    @weight_offset = @roof_offset() + (@weight_offset - @roof_offset()) * (cable / @cable).sqrt()
+  }
+
+  @cable = cable
 }
 
 // Changes the speeds first and the offsets after, which keeps a swing from gaining energy.

@@ -68,3 +68,19 @@ test "a floor that's added in mid-sway starts right above the old roof" {
   expect moving.offsets[7] > 0.0
   expect moving.offsets[8] == moving.offsets[7] and moving.speeds[8] == moving.speeds[7]
 }
+
+// A player can do this by pausing. It would double the sway again and again if the winch did work.
+test "winching in time with the swing can't pump up the sway" {
+  (built, long) = (tower_of(12), Pendulum { length: pendulum.max_length, brake: 0 })
+  var moving = after_gust(built, long)
+  at_first = moving.energy(built, long)
+  for _ in 0..2000 {
+    is_returning = (moving.weight_offset - moving.roof_offset())
+        * (moving.weight_speed - moving.speeds[11])
+      < 0.0
+    weight = if is_returning { Pendulum { ..long, length: pendulum.min_length } } else { long }
+    moving.blow(built, weight, 0.0)
+  }
+
+  expect moving.energy(built, long) < at_first
+}
