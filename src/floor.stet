@@ -52,6 +52,12 @@ pub fn Floor.after(self, motion: Motion, storm: StormId, tick: Tick) -> Outcome 
       and every dose in result.floor.recorder.doses { dose <= result.floor.recorder.doses[blamed] }
   }
 
+  // Tenants only leave if the floor is unbearable, or if a whole month's rent was held back.
+  claim if result.blames is not none {
+    result.floor.recorder.queasiness() >= unbearable
+      or (calendar.ends_month(tick) and @last_month_paid != calendar.month(tick))
+  }
+
   // Nobody leaves a steady floor, or stays on an unbearable one.
   claim if result.floor.recorder.is_steady() { result.blames is none }
   claim if result.floor.recorder.queasiness() >= unbearable { not result.floor.is_occupied() }

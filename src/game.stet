@@ -64,6 +64,18 @@ fn Building.after(
   season: Weather,
   tick: Tick,
 ) -> Building {
+  // The tower takes this tick's wind, and its tenants then feel that tower's motion, once each.
+  claim before Sway.blow(_, _, hung, wind) { hung == weight and identical(wind, season.wind(tick)) }
+  claim before Tenants.live(_, _, storm, at) {
+    Sway.blow returned _ and storm == season.storm_responsible(tick) and at == tick
+  }
+
+  claim Sway.blow.calls.size == 1 and Tenants.live.calls.size == 1
+  claim every level, home in @tenants.floors {
+    result.tenants.floors[level]
+      == home.after(result.sway.motions[level], season.storm_responsible(tick), tick).floor
+  }
+
   var next = self
   next.sway.blow(built, weight, season.wind(tick))
   next.tenants.live(next.sway.motions, season.storm_responsible(tick), tick)
@@ -91,6 +103,12 @@ pub fn Game.buy(edit self, work: Work) {
   }
 
   claim if fails { identical(self, old self) }
+
+  // The player gets what was paid for.
+  claim if succeeds and work is :add_floor { @tower.braces == old @tower.braces + [0] }
+  claim if succeeds and work is :stiffen(story) {
+    @tower.braces[story] == (old @tower.braces)[story] + 1
+  }
 
   cost = match @quote(work) {
     :costs(coins) => coins
