@@ -4,9 +4,9 @@ import ./game { Game, Work }
 import ./tower { max_braces, max_floors, starting_floors }
 import ./tuning
 
-data Player { retunes: Bool, braces_per_floor: Int }
+pub data Player { retunes: Bool, braces_per_floor: Int }
 
-fn Player.play(self, seed: Int) -> Game {
+pub fn Player.play(self, seed: Int) -> Game {
   var season = Game.new(seed)
   while not season.is_over() {
     if season.now() % ticks_per_day == 0 {

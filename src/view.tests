@@ -154,3 +154,12 @@ test "no keys break the screen" (choices: List<u8>, extra_columns: u8, extra_row
     if screen.session.has_quit() { break }
   }
 }
+
+test "late rent doesn't push a notice off the screen" {
+  var screen = started()
+  screen.neglect(notices: each(1..=15))
+  for _ in 0..4 * ticks_per_day {
+    screen.app.advance()
+    expect screen.app.news is some(news) and news.text.contains("We're leaving.")
+  }
+}
