@@ -104,6 +104,9 @@ pub fn Game.buy(edit self, work: Work) {
 
   claim if fails { identical(self, old self) }
 
+  // Building evicts nobody, and doesn't make anyone's rent due again.
+  claim every story, home in old @real.tenants.floors { @real.tenants.floors[story] == home }
+
   // The player gets what was paid for.
   claim if succeeds and work is :add_floor { @tower.braces == old @tower.braces + [0] }
   claim if succeeds and work is :stiffen(story) {
