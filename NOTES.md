@@ -15,3 +15,21 @@
 4. Each occupied floor pays its rent once a month, in whole coins, and only while it feels steady.
 5. I pay just the price shown, never go into debt, and lose nothing when a purchase is refused.
 6. Tuning matters: a tuned pendulum calms the tower, and every floor or brace changes its rhythm.
+
+## Other rules
+- A season is nine months of 28 days, with ten storms. A day takes 1.5 seconds.
+- A floor feels steady while its motion is within a hundredth of gravity and earlier queasiness has
+  worn off, which takes about a quiet week from the brink of leaving.
+- A storm answers for the motion until the next one arrives. Of two that did equal harm, a notice
+  names the later.
+- Floor 1 pays 5 coins a month, and each floor above pays one more. New tenants pay the whole month
+  when they move in.
+- A new floor stands empty for 7 days and an abandoned one for 40, and then until it feels steady.
+- The player starts with five floors and 30 coins. The sixth floor costs 40, and each after it costs
+  4 more. A story takes three braces, at 5, 8 and 11 coins. Nothing can be sold back.
+- Retuning is free and immediate. The cable runs from 0.1 to 5 m, and winching never adds energy to
+  the swing.
+- The ghost gets every floor and brace. It has tenants of its own, whose rent is only a comparison.
+- The sway is drawn much larger than life, and to the same scale for both towers.
+- The clock stops while a page is open or the terminal is too small. Building and tuning still work
+  during a pause.
