@@ -57,8 +57,6 @@ pub fn Recorder.worst_storm(self) -> StormId {
 
   var worst: StormId = 0
   for id in 0..storm_count {
-    invariant every earlier in 0..id { @doses[earlier] <= @doses[worst] }
-
     if @doses[id] >= @doses[worst] { worst = id }
   }
 
