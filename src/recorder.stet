@@ -1,5 +1,4 @@
 // The record of one floor's motion, and how it leaves anyone who lives there feeling.
-import arrays
 import ./sway { Motion }
 import ./weather { StormId, storm_count }
 
@@ -33,10 +32,13 @@ pub fn Recorder.after(self, motion: Motion, storm: StormId) -> Recorder {
   claim if motion <= comfort_limit and @is_steady() { result.is_steady() }
 
   felt = max(motion, @felt - @felt.ceil_div(60))
-  if felt <= comfort_limit { return Recorder { felt, doses: arrays.map(@doses, faded) } }
-
   var doses = @doses
-  doses[storm] += felt - comfort_limit
+  if felt > comfort_limit {
+    doses[storm] += felt - comfort_limit
+  } else {
+    for edit dose in doses { dose = faded(dose) }
+  }
+
   Recorder { felt, doses }
 }
 
