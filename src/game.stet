@@ -1,5 +1,6 @@
 // One season: two towers in the same weather, and the coins that build them.
 import ./calendar { Tick, season_ticks }
+import ./floor { Floor }
 import ./pendulum { Adjustment, Pendulum }
 import ./sway { Sway }
 import ./tenants { Tenants }
@@ -28,6 +29,13 @@ pub type Game {
   claim @coins >= 0
   claim @real.tenants.floors.size == @tower.height()
   claim @ghost.tenants.floors.size == @tower.height()
+  // No move changes a gust, and only a tick moves the clock or either tower.
+  claim every pub method { identical(@weather, old @weather) }
+  claim every pub method except [tick] {
+    @ticks_played == old @ticks_played
+      and identical(@real.sway, old @real.sway)
+      and identical(@ghost.sway, old @ghost.sway)
+  }
 
 pub fn Game.new(seed: Int) -> Game { Game { weather: Weather.new(seed) } }
 
@@ -48,6 +56,10 @@ pub fn Game.tick(edit self) {
 
   // The player gets all of the real tenants' rent, and none of the ghosts'.
   claim @coins - old @coins == @real.tenants.rent_paid - old @real.tenants.rent_paid
+
+  // Time builds nothing and retunes nothing, and it stops when the season ends.
+  claim @tower == old @tower and @pendulum == old @pendulum
+  claim if (old self).is_over() { identical(self, old self) }
 
   if @is_over() { return }
   rent_before = @real.tenants.rent_paid
@@ -82,8 +94,12 @@ fn Building.after(
   next
 }
 
-// Retuning is free.
-pub fn Game.adjust(edit self, adjustment: Adjustment) { @pendulum.adjust(adjustment) }
+pub fn Game.adjust(edit self, adjustment: Adjustment) {
+  // Retuning is free, and leaves the tenants and the ghost alone.
+  claim identical(self, Game { ..old self, pendulum: @pendulum })
+
+  @pendulum.adjust(adjustment)
+}
 
 pub fn Game.quote(self, work: Work) -> Quote {
   if @is_over() { return :refused(:season_over) }
@@ -107,10 +123,20 @@ pub fn Game.buy(edit self, work: Work) {
   // Building evicts nobody, and doesn't make anyone's rent due again.
   claim every story, home in old @real.tenants.floors { @real.tenants.floors[story] == home }
 
-  // The player gets what was paid for.
+  // Each tower gains an empty floor if one was bought. Nothing else about its tenants changes.
+  spec added = if succeeds and work is :add_floor { [Floor.just_built()] } else { [] }
+  claim @real.tenants.is_extension_of(old @real.tenants, added)
+  claim @ghost.tenants.is_extension_of(old @ghost.tenants, added)
+  claim @pendulum == old @pendulum
+
+  // The player gets what was paid for, and no more.
   claim if succeeds and work is :add_floor { @tower.braces == old @tower.braces + [0] }
   claim if succeeds and work is :stiffen(story) {
     @tower.braces[story] == (old @tower.braces)[story] + 1
+      and @tower.height() == (old @tower).height()
+      and every other, braces in old @tower.braces {
+        other == story or @tower.braces[other] == braces
+      }
   }
 
   cost = match @quote(work) {

@@ -56,6 +56,36 @@ test "retuning changes the real tower and not the ghost" {
   expect retuned.ghost == left_alone.ghost and retuned.real != left_alone.real
 }
 
+test "building in mid-sway doesn't stop either tower" {
+  var game = Game { ..Game.new(1), coins: 100 }
+  game.wait(15 * ticks_per_day)
+  before = game
+  game.buy(each(Work.add_floor, :stiffen(0)))
+  expect before.real.sway.roof_offset() != 0.0 and before.ghost.sway.roof_offset() != 0.0
+  expect game.real.sway == before.real.sway and game.ghost.sway == before.ghost.sway
+}
+
+test "two players who build alike have the same ghost, however they tune" (
+  seed: Int,
+  moves: List<Move>,
+) {
+  set_time_limit(120s)
+  var tuner = Game { ..Game.new(seed), coins: 10_000 }, builder = copy tuner
+  for move in moves.first_items(30) {
+    match move {
+      :buy(work) => {
+        tuner.buy(work) catch _ {}
+        builder.buy(work) catch _ {}
+      }
+      :adjust(adjustment) => tuner.adjust(adjustment)
+    }
+
+    tuner.wait(ticks_per_day)
+    builder.wait(ticks_per_day)
+    expect tuner.ghost == builder.ghost
+  }
+}
+
 // This keeps its own books, from nothing but each floor's motion and whether it's lived in.
 test "a whole season's rent and notices add up" (seed: Int, moves: List<Move>) {
   set_time_limit(120s)

@@ -58,6 +58,13 @@ pub fn Tenants.live(edit self, motions: [Motion; max_floors], storm: StormId, ti
   }
 }
 
+// These are the `earlier` tenants, with the same rent and notices, and with `added` on top.
+pub spec fn Tenants.is_extension_of(self, earlier: Tenants, added: [Floor]) -> Bool {
+  @floors == earlier.floors + added
+    and @rent_paid == earlier.rent_paid
+    and @notices == earlier.notices
+}
+
 // What the lowest `count` floors pay in a tick.
 spec fn rent_from(
   floors: [Floor],
