@@ -37,7 +37,12 @@ pub type Game {
       and identical(@ghost.sway, old @ghost.sway)
   }
 
-pub fn Game.new(seed: Int) -> Game { Game { weather: Weather.new(seed) } }
+pub fn Game.new(seed: Int) -> Game {
+  claim result.coins == 30 and result.tower.braces == [0, 0, 0, 0, 0] and result.now() == 0
+  claim identical(result.real, result.ghost)
+
+  Game { weather: Weather.new(seed) }
+}
 
 pub fn Game.is_over(self) -> Bool { @ticks_played >= season_ticks }
 
@@ -102,6 +107,21 @@ pub fn Game.adjust(edit self, adjustment: Adjustment) {
 }
 
 pub fn Game.quote(self, work: Work) -> Quote {
+  // Work has a price whenever there's time and room for it.
+  claim (result is :costs(_))
+    == (not @is_over() and match work {
+      :add_floor => @tower.height() < 16
+      :stiffen(story) => story < @tower.height() and @tower.braces[story] < 3
+    })
+
+  // The sixth floor costs 40 and each after it 4 more. A story's braces cost 5, 8 and 11.
+  claim if result is :costs(price) {
+    match work {
+      :add_floor => price == 40 + 4 * (@tower.height() + 1 - 6)
+      :stiffen(story) => price == [5, 8, 11][@tower.braces[story]]
+    }
+  }
+
   if @is_over() { return :refused(:season_over) }
   match work {
     :add_floor if @tower.height() == max_floors => :refused(:topped_out)
@@ -119,6 +139,9 @@ pub fn Game.buy(edit self, work: Work) {
   }
 
   claim if fails { identical(self, old self) }
+
+  // Nothing is free, and building never earns coins.
+  claim if succeeds { @coins < old @coins }
 
   // Building evicts nobody, and doesn't make anyone's rent due again.
   claim every story, home in old @real.tenants.floors { @real.tenants.floors[story] == home }

@@ -27,6 +27,31 @@ test "the first rent pays for a floor and two braces" {
   expect game.coins == 12 and game.tower.braces == [0, 2, 0, 0, 0, 0]
 }
 
+fn Game.spend_on(edit self, work: Work) -> Int {
+  coins_before = @coins
+  @buy(work)
+  coins_before - @coins
+}
+
+test "every floor and every brace costs what the price list says" {
+  var game = Game { ..Game.new(1), coins: 10_000 }
+  for price in [40, 44, 48, 52, 56, 60, 64, 68, 72, 76, 80] {
+    expect game.spend_on(:add_floor) == price
+  }
+
+  for level in 0..16 {
+    for price in [5, 8, 11] { expect game.spend_on(:stiffen(level)) == price }
+  }
+}
+
+test "the last coin can be spent, and one coin short isn't enough" {
+  (work, price) = each((Work.add_floor, 40), (Work.stiffen(4), 5))
+  var exact = Game { ..Game.new(1), coins: price }, short = Game { ..exact, coins: price - 1 }
+  exact.buy(work)
+  expect exact.coins == 0
+  expect short.buy(work) fails :short_by(1)
+}
+
 test "some work is refused at any price" {
   var game = Game { ..Game.new(1), coins: 10_000 }
   expect game.buy(:stiffen(5)) fails :no_such_story

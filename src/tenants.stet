@@ -17,7 +17,11 @@ pub type Tenants {
   claim @floors.size <= max_floors
 
 // A month's rent in coins, which goes up by one a floor, with the view.
-pub fn rent(level: Size) -> Int { first_floor_rent + level }
+pub fn rent(level: Size) -> Int {
+  claim result == 5 + level
+
+  first_floor_rent + level
+}
 
 pub fn Tenants.new() -> Tenants {
   Tenants { floors: List.filled(starting_floors, Floor.occupied()) }
