@@ -22,7 +22,12 @@ pub data Outcome { floor: Floor, pays: Bool = false, blames: StormId? = none }
 
 pub fn Floor.occupied() -> Floor { Floor { lease: :occupied } }
 
-pub fn Floor.just_built() -> Floor { Floor { lease: :vacant(ticks_to_let) } }
+pub fn Floor.just_built() -> Floor {
+  claim result.lease == :vacant(7 * ticks_per_day)
+  claim result.recorder.is_steady() and result.last_month_paid is none
+
+  Floor { lease: :vacant(ticks_to_let) }
+}
 
 pub fn Floor.is_occupied(self) -> Bool { @lease is :occupied }
 
@@ -61,6 +66,20 @@ pub fn Floor.after(self, motion: Motion, storm: StormId, tick: Tick) -> Outcome 
   // Nobody leaves a steady floor, or stays on an unbearable one.
   claim if result.floor.recorder.is_steady() { result.blames is none }
   claim if result.floor.recorder.queasiness() >= unbearable { not result.floor.is_occupied() }
+
+  // An abandoned floor waits 40 days. An empty one counts down, and is then let once it's steady.
+  claim if result.blames is not none { result.floor.lease == :vacant(40 * ticks_per_day) }
+  claim if @lease is :vacant(wait) and wait > 0 { result.floor.lease == :vacant(wait - 1) }
+  claim if @lease is :vacant(0) {
+    if result.floor.recorder.is_steady() {
+      result.floor.lease is :occupied
+    } else {
+      result.floor.lease is :vacant(0)
+    }
+  }
+
+  // An empty floor never pays.
+  claim if result.floor.lease is :vacant(_) { not result.pays }
 
   month = calendar.month(tick)
   record = @recorder.after(motion, storm)

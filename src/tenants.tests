@@ -14,7 +14,14 @@ fn House.shake(edit self, days: Int, level: Size, motion: Motion, storm: StormId
   }
 }
 
-fn House.rest(edit self, days: Int) { @shake(days, 0, 0) }
+fn House.wait(edit self, ticks: Int) {
+  for _ in 0..ticks {
+    @roll.live([0; max_floors], 0, @tick)
+    @tick += 1
+  }
+}
+
+fn House.rest(edit self, days: Int) { @wait(days * ticks_per_day) }
 
 test "steady floors pay on the 1st, and not again until the next 1st" {
   var house = House {}
@@ -57,6 +64,26 @@ test "an empty floor pays nothing until it's let again" {
   expect house.roll.occupied_floors() == 4 and house.roll.rent_paid == 2 * full_rent - 9
   house.rest(1)
   expect house.roll.occupied_floors() == 5 and house.roll.rent_paid == 2 * full_rent
+}
+
+test "a new floor stands empty for 7 days, and its tenants then pay the whole month" {
+  var house = House {}
+  house.rest(10)
+  house.roll.add_floor()
+  house.rest(7)
+  expect house.roll.occupied_floors() == 5 and house.roll.rent_paid == full_rent
+  house.wait(1)
+  expect house.roll.occupied_floors() == 6 and house.roll.rent_paid == full_rent + 10
+}
+
+test "an abandoned floor stands empty for 40 days" {
+  var house = House {}
+  house.shake(2, 4, 20_000)
+  expect house.roll.notices.map(notice => notice.tick) == [house.tick - 1]
+  house.rest(40)
+  expect house.roll.occupied_floors() == 4
+  house.wait(1)
+  expect house.roll.occupied_floors() == 5
 }
 
 test "a new floor isn't let while it's unsteady" {
