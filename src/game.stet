@@ -93,6 +93,10 @@ fn Building.after(
       == home.after(result.sway.motions[level], season.storm_responsible(tick), tick).floor
   }
 
+  // Nothing else moves the tower, or adds to its rent or its notices.
+  claim identical(result.sway, @sway.blown(built, weight, season.wind(tick)))
+  claim result.tenants == @tenants.lived(result.sway.motions, season.storm_responsible(tick), tick)
+
   var next = self
   next.sway.blow(built, weight, season.wind(tick))
   next.tenants.live(next.sway.motions, season.storm_responsible(tick), tick)

@@ -1,7 +1,7 @@
 // How a tower moves in the wind, with or without a pendulum. Lengths are in meters.
 import ./calendar
 import ./pendulum { Pendulum, gravity }
-import ./tower { Tower, max_floors }
+import ./tower { Level, Tower, max_floors }
 
 // The stiffest tower shivers at about 80 radians a second, so these steps are well inside the
 // limit of 2 radians at which the method would blow up.
@@ -35,10 +35,30 @@ pub fn Sway.roof_offset(self) -> F64 { @offsets[max_floors - 1] }
 
 // Moves the tower through one tick of a wind that's given in m/s.
 pub fn Sway.blow(edit self, built: Tower, weight: Pendulum?, wind: F64) {
+  // Everything moves by a tick's steps in this one wind, and by nothing else.
+  claim identical(self, Sway {
+    ..(old self).winched(weight).stepped(built, weight, wind, steps_per_tick),
+    motions: @motions,
+  })
+
+  // Each recorder reads its own floor's change of speed.
+  claim every level in 0..max_floors {
+    reading_for((old @speeds)[level], @speeds[level]) == @motions[level]
+  }
+
   if weight is some(hanging) { @winch_to(hanging.meters()) }
   speeds_before = @speeds
-  for _ in 0..steps_per_tick { @step(built, weight, wind) }
+  for done in 0..steps_per_tick {
+    invariant identical(self, (old self).winched(weight).stepped(built, weight, wind, done))
+
+    @step(built, weight, wind)
+  }
+
   for level in 0..max_floors {
+    invariant every done in 0..level {
+      reading_for(speeds_before[done], @speeds[done]) == @motions[done]
+    }
+
     acceleration = (@speeds[level] - speeds_before[level]) / calendar.tick_time.float_seconds()
     reading = (acceleration.abs() / gravity * 1e6).round()
     @motions[level] = reading.to_int() else panic("the sway has run away")
@@ -48,6 +68,8 @@ pub fn Sway.blow(edit self, built: Tower, weight: Pendulum?, wind: F64) {
 // Shortening the cable draws the weight toward the middle, by enough that its swing gains no
 // energy.
 fn Sway.winch_to(edit self, cable: F64) {
+  claim identical(@offsets, old @offsets) and identical(@speeds, old @speeds)
+
   if cable < @cable {
     @weight_offset = @roof_offset() + (@weight_offset - @roof_offset()) * (cable / @cable).sqrt()
   }
@@ -57,9 +79,38 @@ fn Sway.winch_to(edit self, cable: F64) {
 
 // Changes the speeds first and the offsets after, which keeps a swing from gaining energy.
 fn Sway.step(edit self, built: Tower, weight: Pendulum?, wind: F64) {
+  // The wind pushes a floor just as hard with a pendulum as without: `speed_after` can't see the
+  // weight, except as a pull on the roof, and that pull doesn't depend on the wind.
+  spec pull = (old self).weight_pull(weight, built.height() - 1)
+  claim every level in 0..built.height() {
+    identical(@speeds[level], speed_after(old @offsets, old @speeds, built, level, wind, pull))
+  }
+
+  claim every level in built.height()..max_floors {
+    identical(@speeds[level], @speeds[built.height() - 1])
+  }
+
+  claim every level in 0..max_floors {
+    identical(@offsets[level], (old @offsets)[level] + @speeds[level] * step_seconds)
+  }
+
   roof = built.height() - 1
   var pull_from_above = if weight is some(hanging) { @swing(hanging, roof) } else { 0.0 }
   for level in reverse 0..built.height() {
+    invariant every done in level..built.height() {
+      identical(@speeds[done], speed_after(old @offsets, old @speeds, built, done, wind, pull))
+    }
+
+    invariant every left in 0..level { identical(@speeds[left], (old @speeds)[left]) }
+    invariant identical(
+      pull_from_above,
+      if level == built.height() {
+        pull
+      } else {
+        spring_pull(old @offsets, old @speeds, built, level)
+      },
+    )
+
     pull_from_below = @story_pull(built, level)
     push = wind_push * wind * wind * (1.0 + exposure_per_level * F64(level))
     @speeds[level] += (push + pull_from_above - pull_from_below) * step_seconds
@@ -89,4 +140,93 @@ fn Sway.story_pull(self, built: Tower, level: Size) -> F64 {
 
   lean = @offsets[level] - offset_below
   built.stiffness(level) * (lean + story_friction * (@speeds[level] - speed_below))
+}
+
+// The rest of this file is only for the claims.
+
+// Within a step, a pendulum makes no difference to any floor but the one that it hangs from.
+pub proof fn only_the_roof_feels_the_weight(
+  start: Sway,
+  built: Tower,
+  weight: Pendulum,
+  wind: F64,
+) {
+  claim every level in 0..built.height() - 1 {
+    identical(
+      start.after_step(built, weight, wind).speeds[level],
+      start.after_step(built, none, wind).speeds[level],
+    )
+  }
+}
+
+pub fn Sway.blown(self, built: Tower, weight: Pendulum?, wind: F64) -> Sway {
+  var next = self
+  next.blow(built, weight, wind)
+  next
+}
+
+// A floor's speed after a step: the wind and whatever is above push it, and its story pulls it
+// back.
+spec fn speed_after(
+  offsets: [F64; max_floors],
+  speeds: [F64; max_floors],
+  built: Tower,
+  level: Int,
+  wind: F64,
+  roof_pull: F64,
+) -> F64 {
+  if not (0 <= level < built.height()) { return 0.0 }
+  push = wind_push * wind * wind * (1.0 + exposure_per_level * F64(level))
+  above = if level == built.height() - 1 {
+    roof_pull
+  } else {
+    spring_pull(offsets, speeds, built, level + 1)
+  }
+
+  speeds[level] + (push + above - spring_pull(offsets, speeds, built, level)) * step_seconds
+}
+
+spec fn spring_pull(
+  offsets: [F64; max_floors],
+  speeds: [F64; max_floors],
+  built: Tower,
+  level: Int,
+) -> F64 {
+  if not (0 <= level < built.height()) { return 0.0 }
+  lean = offsets[level] - if level == 0 { 0.0 } else { offsets[level - 1] }
+  slip = speeds[level] - if level == 0 { 0.0 } else { speeds[level - 1] }
+  built.stiffness(level) * (lean + story_friction * slip)
+}
+
+spec fn Sway.weight_pull(self, weight: Pendulum?, roof: Level) -> F64 {
+  hanging = weight else return 0.0
+  (
+    gravity / hanging.meters() * (@weight_offset - @offsets[roof])
+      + hanging.drag() * (@weight_speed - @speeds[roof])
+  ) * pendulum.mass
+}
+
+spec fn reading_for(speed_before: F64, speed: F64) -> Int? {
+  (((speed - speed_before) / calendar.tick_time.float_seconds()).abs() / gravity * 1e6).round()
+    .to_int()
+}
+
+spec fn Sway.stepped(self, built: Tower, weight: Pendulum?, wind: F64, steps: Int) -> Sway {
+  if steps <= 0 {
+    self
+  } else {
+    @stepped(built, weight, wind, steps - 1).after_step(built, weight, wind)
+  }
+}
+
+fn Sway.after_step(self, built: Tower, weight: Pendulum?, wind: F64) -> Sway {
+  var next = self
+  next.step(built, weight, wind)
+  next
+}
+
+fn Sway.winched(self, weight: Pendulum?) -> Sway {
+  var next = self
+  if weight is some(hanging) { next.winch_to(hanging.meters()) }
+  next
 }

@@ -1,5 +1,5 @@
+import math { tau }
 import ./helpers { Height, tower_of }
-import ./tower { Level }
 
 fn after_gust(built: Tower, weight: Pendulum?) -> Sway {
   var moving = Sway.new()
@@ -53,6 +53,64 @@ test "in still air, no setting feeds the sway" (
   at_first = moving.energy(built, weight)
   for _ in 0..400 { moving.blow(built, weight, 0.0) }
   expect moving.energy(built, weight) < at_first
+}
+
+// The sway averages out, and leaves the lean that the wind's push would give a tower at rest.
+test "a steady wind bends a tower as far with a pendulum as without" {
+  (built, wind) = (tower_of(each(5, 16), [0, 0, 2]), each(6.0, 30.0))
+  weight: Pendulum? = each(none, some(Pendulum {}), some(Pendulum { length: 500, brake: 0 }))
+  var moving = Sway.new(), mean = [0.0; max_floors]
+  for _ in 0..4000 {
+    moving.blow(built, weight, wind)
+    for level in 0..max_floors { mean[level] += moving.offsets[level] / 4000.0 }
+  }
+
+  pushes = List.filled_by(built.height(), level => {
+    wind_push * wind.powi(2) * (1.0 + exposure_per_level * F64(level))
+  })
+
+  var lean = 0.0
+  for level in 0..built.height() {
+    lean += pushes[level..].sum() / built.stiffness(level)
+    expect (mean[level] / lean - 1.0).abs() < 0.01
+  }
+}
+
+// A floor that swings x either way, once every T seconds, peaks at x(2π/T)².
+test "each recorder reads its own floor's acceleration, in millionths of gravity" {
+  built = tower_of(12)
+  var moving = after_gust(built, none), widest = [0.0; max_floors], roughest = [0; max_floors]
+  for _ in 0..1200 { moving.blow(built, none, 0.0) }  // The quicker shivers die away.
+  for _ in 0..60 {
+    moving.blow(built, none, 0.0)
+    for level in 0..12 {
+      widest[level] = max(widest[level], moving.offsets[level].abs())
+      roughest[level] = max(roughest[level], moving.motions[level])
+    }
+  }
+
+  for level in 0..12 {
+    peak = widest[level] * (tau / built.rhythm().period).powi(2)
+    expect (F64(roughest[level]) * 9.81e-6 / peak - 1.0).abs() < 0.02
+  }
+}
+
+test "the stiffest and the softest towers settle at every extreme of the pendulum" {
+  every_brace: List<Level> = List.filled_by(each(0, 48), count => count % 16)
+  built = tower_of(each(5, 16), every_brace)
+  weight = Pendulum { length: each(10, 500), brake: each(0, 10) }
+  var moving = after_gust(built, weight)
+  at_first = moving.energy(built, weight)
+  for _ in 0..2000 { moving.blow(built, weight, 0.0) }
+  expect moving.energy(built, weight) < at_first / 2.0
+}
+
+test "no turn of the winch adds energy" (height: Height, before: Pendulum, after: Pendulum) {
+  built = tower_of(height)
+  var moving = after_gust(built, before)
+  at_first = moving.energy(built, before)
+  moving.winch_to(after.meters())
+  expect moving.energy(built, after) <= at_first * (1.0 + 1e-12)  // for rounding
 }
 
 test "a tuned pendulum stills the tower, and a wrong length or brake does worse" {

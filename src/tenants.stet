@@ -62,6 +62,13 @@ pub fn Tenants.live(edit self, motions: [Motion; max_floors], storm: StormId, ti
   }
 }
 
+// `live` in a form that a claim can call.
+pub fn Tenants.lived(self, motions: [Motion; max_floors], storm: StormId, tick: Tick) -> Tenants {
+  var next = self
+  next.live(motions, storm, tick)
+  next
+}
+
 // These are the `earlier` tenants, with the same rent and notices, and with `added` on top.
 pub spec fn Tenants.is_extension_of(self, earlier: Tenants, added: [Floor]) -> Bool {
   @floors == earlier.floors + added
