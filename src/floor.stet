@@ -57,6 +57,8 @@ pub fn Floor.after(self, motion: Motion, storm: StormId, tick: Tick) -> Outcome 
       and every dose in result.floor.recorder.doses { dose <= result.floor.recorder.doses[blamed] }
   }
 
+  claim if result.blames is some(blamed) { blamed == result.floor.recorder.worst_storm() }
+
   // Tenants only leave if the floor is unbearable, or if a whole month's rent was held back.
   claim if result.blames is not none {
     result.floor.recorder.queasiness() >= unbearable

@@ -1,4 +1,5 @@
 import ./calendar { ticks_per_day, ticks_per_month }
+import ./helpers { Height }
 import ./recorder { comfort_limit }
 
 type Move = buy(Work) | adjust(Adjustment)
@@ -108,6 +109,21 @@ test "two players who build alike have the same ghost, however they tune" (
     tuner.wait(ticks_per_day)
     builder.wait(ticks_per_day)
     expect tuner.ghost == builder.ghost
+  }
+}
+
+// The first storm answers for the calm before it, so nobody may be upset by then.
+test "the opening breeze upsets nobody, even in the tallest bare tower" (
+  seed: Int,
+  height: Height,
+) {
+  var game = Game { ..Game.new(seed), coins: 10_000 }
+  while game.tower.height() < height { game.buy(:add_floor) }
+  while game.now() < game.weather.storms[0].start {
+    game.tick()
+    for building in [game.real, game.ghost] {
+      expect building.tenants.floors.all(home => home.recorder.is_steady())
+    }
   }
 }
 

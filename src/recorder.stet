@@ -28,6 +28,26 @@ pub fn Recorder.after(self, motion: Motion, storm: StormId) -> Recorder {
 
   claim every other in 0..storm_count { other == storm or result.doses[other] <= @doses[other] }
 
+  // A storm's share grows by just what's felt above the limit. Below it, every share wears off.
+  claim motion <= result.felt <= max(motion, @felt)
+  claim if motion < @felt { result.felt < @felt }
+  claim every id, dose in @doses {
+    if result.felt > comfort_limit {
+      result.doses[id] == dose + if id == storm { result.felt - comfort_limit } else { 0 }
+    } else {
+      result.doses[id] == 0 or result.doses[id] < dose
+    }
+  }
+
+  // Wearing off never puts a lesser storm ahead of a worse one.
+  claim if result.felt <= comfort_limit {
+    every lesser in 0..storm_count {
+      every worse in 0..storm_count {
+        if @doses[lesser] <= @doses[worse] { result.doses[lesser] <= result.doses[worse] }
+      }
+    }
+  }
+
   // Gentle motion never upsets a floor.
   claim if motion <= comfort_limit and @is_steady() { result.is_steady() }
 
@@ -47,7 +67,12 @@ fn faded(dose: Size) -> Size { max(dose - dose / 64 - 500, 0) }
 
 pub fn Recorder.queasiness(self) -> Int { @doses.sum(dose => Int(dose)) }
 
-pub fn Recorder.is_steady(self) -> Bool { @felt <= comfort_limit and @queasiness() == 0 }
+pub fn Recorder.is_steady(self) -> Bool {
+  // The limit is a hundredth of gravity, and motion is measured in millionths.
+  claim result == (@felt * 100 <= 1_000_000 and every dose in @doses { dose == 0 })
+
+  @felt <= comfort_limit and @queasiness() == 0
+}
 
 pub fn Recorder.feeling(self) -> Feeling {
   if @is_steady() { :steady } else if @queasiness() < unbearable / 2 { :queasy } else { :seasick }
@@ -56,6 +81,7 @@ pub fn Recorder.feeling(self) -> Feeling {
 // Of two storms that did equal harm, the later one is blamed.
 pub fn Recorder.worst_storm(self) -> StormId {
   claim every dose in @doses { dose <= @doses[result] }
+  claim every later in result + 1..storm_count { @doses[later] < @doses[result] }
 
   var worst: StormId = 0
   for id in 0..storm_count {

@@ -39,6 +39,9 @@ pub type StormId = Int where 0 <= it < storm_count
 pub data Storm { name: Text, start: Int, end: Int, strength: Int }
 
 pub type Weather { pub readonly storms: List<Storm>, winds: Frozen<List<F64>> }
+  // There are ten storms, which come in order and never overlap.
+  claim @storms.size == 10 and @winds.size == season_ticks
+  claim every id, storm in @storms { storm.is_in_slot(id) }
 
 pub fn Weather.new(seed: Int) -> Weather {
   var rng = random.new(seed), storms = List<Storm>()
@@ -58,6 +61,15 @@ pub fn Weather.wind(self, tick: Tick) -> F64 { @winds[tick] }
 // The storm that answers for the motion at this tick. A tower rings on after the wind has dropped,
 // so a storm stays responsible until the next one arrives.
 pub fn Weather.storm_responsible(self, tick: Tick) -> StormId {
+  // A storm answers from its arrival until the next one's. The first also has the opening calm.
+  claim result == 0 or @storms[result].start <= tick
+  claim every later in result + 1..storm_count { tick < @storms[later].start }
+
+  // While one storm is blowing, no other takes the blame.
+  claim every id, storm in @storms {
+    if storm.start <= tick < storm.end { result == id }
+  }
+
   for id in reverse 1..storm_count {
     if @storms[id].start <= tick { return id }
   }
@@ -74,6 +86,10 @@ pub fn Weather.forecast(self, tick: Tick) -> read Storm? {
 pub fn Storm.fury(self, tick: Int) -> F64 {
   if tick < @start or tick >= @end { return 0.0 }
   min(1.0, 1.5 * (pi * F64(tick - @start) / F64(@end - @start)).sin())
+}
+
+spec fn Storm.is_in_slot(self, id: Int) -> Bool {
+  opening_calm + id * slot_ticks <= @start < @end <= opening_calm + (id + 1) * slot_ticks
 }
 
 fn draw_storm(edit rng: random.Rng, id: StormId) -> Storm {

@@ -29,3 +29,7 @@ test "in a lull, the last storm is blamed and the next is forecast" {
 }
 
 expect Weather.new(1).forecast(season_ticks - 1) is none
+
+test "no two of a season's storms share a name, so a notice is never ambiguous" (seed: Int) {
+  expect Set.of(Weather.new(seed).storms.map(storm => storm.name)).size == 10
+}
