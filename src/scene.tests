@@ -1,3 +1,5 @@
+import extra/tui { Run }
+
 fn picture(season: Game) -> Text {
   var frame = Frame.new((46, 21))
   draw(edit frame, season, 2)
@@ -34,3 +36,108 @@ test "it can be drawn at any size" (columns: u8, rows: u8) {
 }
 
 test "only the real tower has a penthouse" { expect picture(Game.new(1)).count("╭") == 1 }
+
+// One row of a tower, as a player sees it. Its wall is in eighths of a column.
+data Slab { wall: Int, front: Text }
+
+// Finds the solid runs in a row, from left to right.
+fn slabs(row: [Run]) -> List<Slab> {
+  var found = List<Slab>(), column = 0
+  for run in row {
+    if run.style.reverse {
+      edge = eighths.find_where(mark => run.text.starts_with(mark)) else panic("it has no wall")
+      found.push(Slab { wall: 8 * column + edge, front: run.text })
+    }
+
+    column += run.text.char_count()
+  }
+
+  found
+}
+
+// Each floor's slabs from the ground up, with the player's tower first and the ghost second.
+fn floors_seen(season: Game, columns: Size) -> List<List<Slab>> {
+  var frame = Frame.new((columns, 21))
+  draw(edit frame, season, 0)
+  frame.runs().map(row => slabs(row)).filter(row => not row.is_empty()).reversed()
+}
+
+fn expected_front(home: Floor) -> Str {
+  if not home.is_occupied() { return "▫     ▫" }
+  match home.recorder.feeling() {
+    :steady => "▪ ^_^ ▪"
+    :queasy => "▪ o_O ▪"
+    :seasick => "▪ @~@ ▪"
+  }
+}
+
+test "each tower shows its own tenants, floor by floor" {
+  set_time_limit(120s)
+  var season = Game.new(1), pairs = Set<(Text, Text)>()
+  while not season.is_over() {
+    season.buy(:add_floor) catch _ {}
+    for _ in 0..20 { season.tick() }
+    seen = floors_seen(season, 46)
+    expect seen.size == season.tower.height()
+    for level, row in seen {
+      real = expected_front(season.real.tenants.floors[level])
+      ghost = expected_front(season.ghost.tenants.floors[level])
+      expect row.size == 2 and row[0].front.contains(real) and row[1].front.contains(ghost)
+      if real != ghost { pairs.add((real, ghost)) }
+    }
+  }
+
+  // Each of the four fronts was seen on each tower while the other showed something else.
+  expect Set.of(pairs.map(pair => pair.0)).size == 4
+  expect Set.of(pairs.map(pair => pair.1)).size == 4
+}
+
+// Something that has moved by `meters`, and how far it's drawn from where it rests.
+data Sighting { meters: F64, drawn: Int }
+
+// Whatever has moved further is drawn at least as far.
+fn is_one_scale(sightings: [Sighting]) -> Bool {
+  sightings.sorted_by(sighting => sighting.meters).map(sighting => sighting.drawn).is_sorted()
+}
+
+test "each tower is drawn with its own sway, and both to one scale" {
+  columns = each(46, 86)
+  var season = Game.new(1), sightings = List<Sighting>(), widest_gap = 0
+  at_rest = floors_seen(season, columns)[0]
+  for _ in 0..season.weather.storms[0].start + 150 { season.tick() }
+  for _ in 0..100 {
+    season.tick()
+    for level, row in floors_seen(season, columns) {
+      (real, ghost) = (row[0].wall - at_rest[0].wall, row[1].wall - at_rest[1].wall)
+      sightings.push(Sighting { meters: season.real.sway.offsets[level], drawn: real })
+      sightings.push(Sighting { meters: season.ghost.sway.offsets[level], drawn: ghost })
+      widest_gap = max(widest_gap, (ghost - real).abs())
+    }
+  }
+
+  expect is_one_scale(sightings)
+  expect widest_gap >= 4  // The pendulum makes a difference of half a column or more.
+}
+
+test "the penthouse rides on the real roof, and the weight swings inside it" {
+  var season = Game.new(1), swings = List<Sighting>()
+  for _ in 0..season.weather.storms[0].start + 150 { season.tick() }
+  for _ in 0..100 {
+    season.tick()
+    lines = picture(season).lines().map(line => line.char_list())
+    top = lines.find_where(line => line.has('╭')) else panic("there's no penthouse")
+    left = lines[top].find('╭') else never
+    expect (8 * left - floors_seen(season, 46)[4][0].wall).abs() <= 4
+
+    weight = lines[top + 2][left + 1..].find_where(mark => mark != ' ') else never
+    moving = season.real.sway
+    swings.push(Sighting { meters: moving.weight_offset - moving.roof_offset(), drawn: weight })
+  }
+
+  expect is_one_scale(swings) and swings.any(swing => swing.drawn != swings[0].drawn)
+}
+
+test "each tower stands over its own name" {
+  street_line = picture(Game.new(1)).lines()[20].words().list()
+  expect street_line == ["your", "tower", "ghost", "tower"]
+}
