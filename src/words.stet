@@ -43,6 +43,7 @@ pub fn tenancy(home: Floor) -> Text {
     (:occupied, :steady) => "Steady"
     (:occupied, :queasy) => "Queasy"
     (:occupied, :seasick) => "Seasick!"
+    (:vacant(0), :steady) => "To let today"
     (:vacant(0), _) => "Too shaky to let"
     (:vacant(ticks_left), _) => "To let in {days(ticks_left)}"
   }

@@ -1,0 +1,31 @@
+import ./calendar { ticks_per_day, ticks_per_month }
+import ./sway { Motion }
+
+fn shaken(home: Floor, ticks: Int, motion: Motion) -> Floor {
+  var next = home
+  for tick in 0..ticks { next = next.after(motion, 0, tick).floor }
+  next
+}
+
+test "tenants are described by how they feel" {
+  expect tenancy(Floor.occupied()) == "Steady"
+  expect tenancy(shaken(Floor.occupied(), 1, 20_000)) == "Queasy"
+  expect tenancy(shaken(Floor.occupied(), 30, 20_000)) == "Seasick!"
+  expect tenancy(shaken(Floor.occupied(), 60, 20_000)) == "To let in 40 days"
+}
+
+test "an empty floor counts down, and is only called too shaky if it is" {
+  expect tenancy(Floor.just_built()) == "To let in 7 days"
+  expect tenancy(shaken(Floor.just_built(), 7 * ticks_per_day - 1, 0)) == "To let in 1 day"
+  expect tenancy(shaken(Floor.just_built(), 7 * ticks_per_day, 11_000)) == "Too shaky to let"
+  expect tenancy(shaken(Floor.just_built(), 7 * ticks_per_day, 0)) == "To let today"
+}
+
+test "rent shows as paid for this month only, and as held back only by the queasy" {
+  paid = shaken(Floor.occupied(), 1, 0)
+  expect rent_state(paid, ticks_per_month - 1) == ", paid"
+  expect rent_state(paid, ticks_per_month) == ""
+  expect rent_state(shaken(paid, 1, 20_000), ticks_per_month - 1) == ", paid"
+  expect rent_state(shaken(paid, 1, 20_000), ticks_per_month) == ", held back"
+  expect rent_state(shaken(Floor.just_built(), 1, 20_000), 0) == ""
+}
