@@ -49,7 +49,15 @@ pub fn Game.is_over(self) -> Bool { @ticks_played >= season_ticks }
 // The clock stops at the season's last tick.
 pub fn Game.now(self) -> Tick { min(@ticks_played, season_ticks - 1) }
 
-pub fn Game.is_won(self) -> Bool { @is_over() and @real.tenants.occupied_floors() == max_floors }
+pub fn Game.is_won(self) -> Bool {
+  // It takes the whole season, all 16 floors, and tenants in every one of the player's own.
+  claim result
+    == (@ticks_played >= season_ticks
+      and @tower.height() == 16
+      and every home in @real.tenants.floors { home.lease is :occupied })
+
+  @is_over() and @real.tenants.occupied_floors() == max_floors
+}
 
 pub fn Game.tick(edit self) {
   // Both towers get the season's wind for this tick, and differ only in the pendulum.

@@ -9,3 +9,5 @@ test "only a full tower wins" {
     expect verdict(season).contains(if is_full { "You win" } else { "some floors stand empty" })
   }
 }
+
+expect verdict(Game.new(1)) == "The tower stopped at 5 of its 16 floors."

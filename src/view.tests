@@ -1,4 +1,6 @@
+import ./balance { Player }
 import ./calendar { ticks_per_day }
+import ./game { Building }
 import ./pendulum { Pendulum }
 
 const up = "\x1b[A"
@@ -162,4 +164,55 @@ test "late rent doesn't push a notice off the screen" {
     screen.app.advance()
     expect screen.app.news is some(news) and news.text.contains("We're leaving.")
   }
+}
+
+fn Screen.has_line(edit self, wanted: Str) -> Bool {
+  @text().lines().any(line => line.words().list().join(" ").contains(wanted))
+}
+
+fn scores(building: Building) -> [Int; 3] {
+  roll = building.tenants
+  [roll.floors.count(home => home.lease is :occupied), roll.notices.size, roll.rent_paid]
+}
+
+test "the summary gives each tower its own figures, under the right headings" {
+  var screen = started()
+  screen.app.game = Player { retunes: true, braces_per_floor: 1 }.play(1)
+  _ = screen.wait(1)
+  (real, ghost) = (scores(screen.app.game.real), scores(screen.app.game.ghost))
+  for column in 0..3 { expect real[column] != ghost[column] }
+  expect screen.has_line("Occupied Notices Rent paid")
+  expect screen.has_line("Your tower {real[0]} {real[1]} {real[2]} ")
+  expect screen.has_line("Ghost tower {ghost[0]} {ghost[1]} {ghost[2]} ")
+
+  height = screen.app.game.tower.height()
+  expect screen.has_line("May 28 {real[0]}/{height} occupied {screen.app.game.coins} coins")
+  _ = screen.press("q")
+  expect screen.session.has_quit()
+}
+
+test "the news tells of the player's own rent and notices, and never the ghost's" {
+  var app = App { ..App.new(1), page: none, is_fast: each(false, true) }
+  var ghost_only_rents = 0
+  while not app.game.is_over() {
+    app.game.buy(:add_floor) catch _ {}
+    app.news = none
+    before = app.game
+    app.advance()
+
+    earned = app.game.coins - before.coins
+    latest = app.game.real.tenants.notices.last()
+    if latest is some(notice) and latest != before.real.tenants.notices.last() {
+      expect app.news?.text == words.notice(notice, app.game.weather)
+    } else if earned == 0 {
+      expect app.news is none
+      if app.game.ghost.tenants.rent_paid > before.ghost.tenants.rent_paid { ghost_only_rents += 1 }
+    } else if latest is some(notice) and app.game.now() < notice.tick + 5 * ticks_per_day {
+      expect app.news is none
+    } else {
+      expect app.news?.text == "Rent comes in: {earned} coins."
+    }
+  }
+
+  expect ghost_only_rents > 0
 }
