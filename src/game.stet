@@ -115,6 +115,9 @@ pub fn Game.adjust(edit self, adjustment: Adjustment) {
   // Retuning is free, and leaves the tenants and the ghost alone.
   claim identical(self, Game { ..old self, pendulum: @pendulum })
 
+  // It takes effect at once.
+  claim @pendulum == (old @pendulum).adjusted(adjustment)
+
   @pendulum.adjust(adjustment)
 }
 

@@ -43,3 +43,8 @@ test "--seed picks the season" {
   Stdin.after(1s, "qy")
   expect main() == 0 and Stdout.out.contains("Storm season 4711")
 }
+
+test "a seed that isn't a season's number is refused before the screen is taken" {
+  Env.arguments = ["--seed", each("storm", "-1", "4294967296")]
+  expect main() == 2 and Stdout.out.is_empty()
+}

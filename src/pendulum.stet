@@ -21,12 +21,30 @@ pub data Pendulum { length: Length = 40, brake: Brake = 6 }
 
 // The winch and the brake both stop at the ends of their travel.
 pub fn Pendulum.adjust(edit self, adjustment: Adjustment) {
+  // Each adjustment moves its own setting the right way, and leaves the other alone.
+  claim match adjustment {
+    :lengthen => @brake == old @brake and (@length > old @length or @length == 500)
+    :shorten => @brake == old @brake and (@length < old @length or @length == 10)
+    :tighten => @length == old @length and (@brake == old @brake + 1 or @brake == max_brake)
+    :loosen => @length == old @length and (@brake == old @brake - 1 or @brake == 0)
+  }
+
+  // The cable runs from 0.1 to 5 m.
+  claim 10 <= @length <= 500
+
   match adjustment {
     :lengthen => @length = min(@length + step_above(@length), max_length)
     :shorten => @length = max(@length - step_above(@length - 1), min_length)
     :tighten => @brake = min(@brake + 1, max_brake)
     :loosen => @brake = max(@brake - 1, 0)
   }
+}
+
+// `adjust` in a form that a claim can call.
+pub fn Pendulum.adjusted(self, adjustment: Adjustment) -> Pendulum {
+  var next = self
+  next.adjust(adjustment)
+  next
 }
 
 // A short cable needs finer steps, or the right tuning could fall between two of them.

@@ -1,7 +1,7 @@
 import ./balance { Player }
-import ./calendar { ticks_per_day }
-import ./game { Building }
-import ./pendulum { Pendulum }
+import ./calendar { ticks_per_day, ticks_per_month }
+import ./game { Building, Game }
+import ./pendulum { Adjustment, Pendulum }
 
 const up = "\x1b[A"
 const down = "\x1b[B"
@@ -215,4 +215,68 @@ test "the news tells of the player's own rent and notices, and never the ghost's
   }
 
   expect ghost_only_rents > 0
+}
+
+type Action = build | stiffen | pick_above | pick_below | adjust(Adjustment) | pause | fast | beat
+
+// What README.md says that the keys do, worked out on a bare game.
+type Model { game: Game, story: Int = 0, is_paused: Bool = false, is_fast: Bool = false }
+
+fn Model.act(edit self, action: Action) {
+  match action {
+    :build => @game.buy(:add_floor) catch _ {}
+    :stiffen => @game.buy(:stiffen(@story)) catch _ {}
+    :pick_above => @story = min(@story + 1, @game.tower.height() - 1)
+    :pick_below => @story = max(@story - 1, 0)
+    :adjust(adjustment) => @game.adjust(adjustment)
+    :pause => @is_paused = not @is_paused
+    :fast => @is_fast = not @is_fast
+    :beat => if not @is_paused {
+      for _ in 0..(if @is_fast { 4 } else { 1 }) { @game.tick() }
+    }
+  }
+}
+
+table key_for(action: Action) -> Str {
+  :build             => "a"
+  :stiffen           => "s"
+  :pick_above        => up
+  :pick_below        => down
+  :adjust(:lengthen) => right
+  :adjust(:shorten)  => left
+  :adjust(:tighten)  => "+"
+  :adjust(:loosen)   => "-"
+  :pause             => " "
+  :fast              => "f"
+  :beat              => ""
+}
+
+test "each key makes its one move in the game, and nothing else does" (actions: List<Action>) {
+  set_time_limit(120s)
+  var screen = started()
+  for _ in 0..ticks_per_month + 1 { screen.app.advance() }  // Two months' rent is in.
+  var model = Model { game: screen.app.game }
+  for action in actions.first_items(20) {
+    model.act(action)
+    _ = if action is :beat { screen.wait(1) } else { screen.press(key_for(action)) }
+    expect screen.app.game == model.game
+  }
+}
+
+test "building and tuning still work during a pause" {
+  var screen = started()
+  _ = screen.wait(1)
+  _ = screen.press(" as" + right + "-")
+  _ = screen.wait(5)
+  expect screen.app.game.now() == 1 and screen.app.game.tower.braces == [1, 0, 0, 0, 0, 0]
+  expect screen.app.game.pendulum == Pendulum { length: 42, brake: 5 }
+}
+
+test "a refused key says why, and costs nothing" {
+  var screen = started()
+  expect screen.press("sss").contains("Story 1 is stiffer.")
+  before = screen.app.game
+  expect screen.press("s").contains("That story is as stiff as it gets.")
+  expect screen.press("a").contains("You're 34 coins short.")
+  expect screen.app.game == before
 }
