@@ -6,9 +6,10 @@ import ./game { Game, Work }
 import ./paint
 import ./pendulum { max_brake }
 import ./recorder { comfort_limit }
-import ./tenants
+import ./tenants { Notice }
 import ./tower { Level, max_braces }
 import ./tuning
+import ./weather { Weather }
 import ./words
 
 const width = 32
@@ -25,7 +26,9 @@ pub fn show(season: Game, selected: Level) {
       section("Pendulum", () => tuner(season, chart_rows: if is_roomy { 6 } else { 4 }))
       section("Build", () => prices(season, selected))
       section("Floor {selected + 1}", () => floor_report(season, selected))
-      section("Notices", () => latest_notices(season, count: if is_roomy { 4 } else { 1 }))
+      section("Notices", () => {
+        latest_notices(season.real.tenants.notices, season.weather, if is_roomy { 4 } else { 1 })
+      })
     })
   })
 }
@@ -123,11 +126,10 @@ fn floor_report(season: Game, level: Level) {
   )
 }
 
-fn latest_notices(season: Game, count: Size) {
-  notices = season.real.tenants.notices
+fn latest_notices(notices: [Notice], season: Weather, count: Size) {
   if notices.is_empty() { ui.label("Nobody has left.", style: Style { dim: true }) }
   for notice in reverse notices.last_items(count) {
-    storm = season.weather.storms[notice.storm]
+    storm = season.storms[notice.storm]
     spread("Floor {notice.level + 1} blames {storm.name}", calendar.date(notice.tick), Style {
       color: :red,
     })

@@ -65,6 +65,17 @@ test "the latest notices are the player's own, newest first" {
   expect season.real.tenants.notices != season.ghost.tenants.notices
 }
 
+test "a notice is listed with the storm that it blames, even if a later one is blowing" {
+  (season, notice) = (Weather.new(1), Notice { level: 6, storm: 2, tick: 2640 })
+  expect season.storm_responsible(notice.tick) == 3
+  var session = ui.Session.new((width, 1))
+  frame = session.render((edit provider) => with ui.View = edit provider {
+    latest_notices([notice], season, 1)
+  })
+
+  expect frame.text().trim() == "Floor 7 blames Cosmo       Dec 5"
+}
+
 // The tag for this work ends in a price that buying it then takes, or in -- if it can't be bought.
 fn check_tag(edit season: Game, work: Work, tag: Str) {
   coins_before = season.coins

@@ -134,6 +134,18 @@ test "every notice can be read, however many there are" {
   expect not screen.press("\r").contains("newest first")
 }
 
+test "the notices page lists the newest first" {
+  var screen = started()
+  screen.neglect(notices: 5)
+  game = screen.app.game
+  screen.app.news = none
+  listed = screen.press("n").lines().filter(line => line.contains("We're leaving."))
+  expect listed.size == game.real.tenants.notices.size
+  for at, notice in game.real.tenants.notices.reversed() {
+    expect listed[at].contains(words.notice(notice, game.weather))
+  }
+}
+
 test "the season ends with a summary, from which another can be played" {
   var screen = started()
   screen.neglect(notices: 1000)

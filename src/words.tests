@@ -29,3 +29,9 @@ test "rent shows as paid for this month only, and as held back only by the queas
   expect rent_state(shaken(paid, 1, 20_000), ticks_per_month) == ", held back"
   expect rent_state(shaken(Floor.just_built(), 1, 20_000), 0) == ""
 }
+
+test "a notice names the storm that it blames, even if a later one is blowing" {
+  (season, given) = (Weather.new(1), Notice { level: 6, storm: 2, tick: 2640 })
+  expect season.storm_responsible(given.tick) == 3
+  expect notice(given, season) == `Dec 5, floor 7: "Storm Cosmo made us seasick. We're leaving."`
+}
