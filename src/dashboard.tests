@@ -123,3 +123,27 @@ test "the tuner shows the pendulum's settings, and the sway that they leave" {
   // Only the ghost's peak reaches the top of the chart.
   expect lines[2].contains("░") and lines[2].replace("░", "").is_blank()
 }
+
+test "the chart's gold humps follow the pendulum" {
+  var season = Game.new(1)
+  tuned = lines_under("Pendulum", lines_shown(season, 0))[2..8].join("")
+  for _ in 0..30 { season.adjust(:lengthen) }
+  detuned = lines_under("Pendulum", lines_shown(season, 0))[2..8].join("")
+  expect detuned.count("░") < tuned.count("░")
+}
+
+test "the forecast counts down to a storm and through it, and gives the wind of the moment" {
+  var season = Game.new(1)
+  storm = season.weather.storms[0]
+  (tick, headline) = each(
+    (storm.start - 3 * calendar.ticks_per_day, "{storm.name} in 3 days up to {storm.strength} m/s"),
+    (storm.start - 1, "{storm.name} in 1 day up to {storm.strength} m/s"),
+    (storm.end - 7 * calendar.ticks_per_day, "Storm {storm.name} 7 days to go"),
+    (calendar.season_ticks - 1, "The last storm has passed."),
+  )
+
+  neglect(edit season, tick)
+  lines = lines_under("Weather", lines_shown(season, 0))
+  expect lines[0] == headline
+  expect lines[1].ends_with(" {season.weather.wind(tick).to_fixed(0)} m/s")
+}

@@ -48,3 +48,10 @@ test "a seed that isn't a season's number is refused before the screen is taken"
   Env.arguments = ["--seed", each("storm", "-1", "4294967296")]
   expect main() == 2 and Stdout.out.is_empty()
 }
+
+test "without --seed, the season is a random one" {
+  run_as_written()
+  Random.below.answer_next(31_415)
+  Stdin.after(1s, "qy")
+  expect main() == 0 and Stdout.out.contains("Storm season 31415")
+}

@@ -1,4 +1,4 @@
-import extra/tui { Run }
+import extra/tui { Color, Run }
 
 fn picture(season: Game) -> Text {
   var frame = Frame.new((46, 21))
@@ -38,7 +38,7 @@ test "it can be drawn at any size" (columns: u8, rows: u8) {
 test "only the real tower has a penthouse" { expect picture(Game.new(1)).count("╭") == 1 }
 
 // One row of a tower, as a player sees it. Its wall is in eighths of a column.
-data Slab { wall: Int, front: Text }
+data Slab { wall: Int, front: Text, ink: Color }
 
 // Finds the solid runs in a row, from left to right.
 fn slabs(row: [Run]) -> List<Slab> {
@@ -46,7 +46,7 @@ fn slabs(row: [Run]) -> List<Slab> {
   for run in row {
     if run.style.reverse {
       edge = eighths.find_where(mark => run.text.starts_with(mark)) else panic("it has no wall")
-      found.push(Slab { wall: 8 * column + edge, front: run.text })
+      found.push(Slab { wall: 8 * column + edge, front: run.text, ink: run.style.color })
     }
 
     column += run.text.char_count()
@@ -140,4 +140,34 @@ test "the penthouse rides on the real roof, and the weight swings inside it" {
 test "each tower stands over its own name" {
   street_line = picture(Game.new(1)).lines()[20].words().list()
   expect street_line == ["your", "tower", "ghost", "tower"]
+}
+
+test "a floor's color says how its tenants feel" {
+  var season = Game.new(1), looks = List<(Text, Color)>()
+  while not season.is_over() {
+    season.buy(:add_floor) catch _ {}
+    for _ in 0..20 { season.tick() }
+    if floors_seen(season, 46).get(6) is some(row) {
+      looks.push_unique((expected_front(season.real.tenants.floors[6]), row[0].ink))
+    }
+  }
+
+  expect looks.size == 4
+  expect looks.all(look => looks.count(other => other.0 == look.0 or other.1 == look.1) == 1)
+}
+
+test "a story's marks show how many braces it has" {
+  var season = Game.new(1)
+  season.tick()
+  for level in [1, 2, 2, 3, 3, 3] { season.buy(:stiffen(level)) }
+  marks =
+    floors_seen(season, 46).map(row => row.map(slab => "{slab.front.char_list()[1]}").join(""))
+  expect marks == ["  ", "//", "XX", "##", "  "]
+}
+
+test "the penthouse shows the cable that's been let out" {
+  var season = Game.new(1)
+  for _ in 0..80 { season.adjust(:lengthen) }
+  drawn = picture(season)
+  expect penthouse.picture(season.pendulum, 0.0, 10).all(line => drawn.contains("│{line}│"))
 }

@@ -35,3 +35,13 @@ test "a notice names the storm that it blames, even if a later one is blowing" {
   expect season.storm_responsible(given.tick) == 3
   expect notice(given, season) == `Dec 5, floor 7: "Storm Cosmo made us seasick. We're leaving."`
 }
+
+test "advice ends with the key that follows it" {
+  (adjustment, key) = each(
+    (Adjustment.lengthen, "→"),
+    (Adjustment.shorten, "←"),
+    (Adjustment.tighten, "+"),
+    (Adjustment.loosen, "-"),
+  )
+  expect advice(adjustment).ends_with(key)
+}
