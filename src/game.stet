@@ -115,7 +115,8 @@ pub fn Game.adjust(edit self, adjustment: Adjustment) {
   // Retuning is free, and leaves the tenants and the ghost alone.
   claim identical(self, Game { ..old self, pendulum: @pendulum })
 
-  // It takes effect at once.
+  // It always works, and takes effect at once.
+  claim never panics
   claim @pendulum == (old @pendulum).adjusted(adjustment)
 
   @pendulum.adjust(adjustment)
@@ -148,6 +149,7 @@ pub fn Game.quote(self, work: Work) -> Quote {
 }
 
 pub fn Game.buy(edit self, work: Work) {
+  claim never panics
   claim succeeds == ((old self).quote(work) is :costs(price) and price <= old @coins)
   claim if succeeds {
     (old self).quote(work) is :costs(price) and @coins == old @coins - price
