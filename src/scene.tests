@@ -168,6 +168,8 @@ test "a story's marks show how many braces it has" {
 test "the penthouse shows the cable that's been let out" {
   var season = Game.new(1)
   for _ in 0..80 { season.adjust(:lengthen) }
-  drawn = picture(season)
-  expect penthouse.picture(season.pendulum, 0.0, 10).all(line => drawn.contains("│{line}│"))
+  rows = picture(season).lines().filter(line => line.contains("│"))
+  for at, line in penthouse.picture(season.pendulum, 0.0, 10) {
+    expect rows[at].contains("│{line}│")
+  }
 }
