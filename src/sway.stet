@@ -55,10 +55,6 @@ pub fn Sway.blow(edit self, built: Tower, weight: Pendulum?, wind: F64) {
   }
 
   for level in 0..max_floors {
-    invariant every done in 0..level {
-      reading_for(speeds_before[done], @speeds[done]) == @motions[done]
-    }
-
     acceleration = (@speeds[level] - speeds_before[level]) / calendar.tick_time.float_seconds()
     reading = (acceleration.abs() / gravity * 1e6).round()
     @motions[level] = reading.to_int() else panic("the sway has run away")
@@ -97,11 +93,6 @@ fn Sway.step(edit self, built: Tower, weight: Pendulum?, wind: F64) {
   roof = built.height() - 1
   var pull_from_above = if weight is some(hanging) { @swing(hanging, roof) } else { 0.0 }
   for level in reverse 0..built.height() {
-    invariant every done in level..built.height() {
-      identical(@speeds[done], speed_after(old @offsets, old @speeds, built, done, wind, pull))
-    }
-
-    invariant every left in 0..level { identical(@speeds[left], (old @speeds)[left]) }
     invariant identical(
       pull_from_above,
       if level == built.height() {

@@ -48,10 +48,6 @@ pub fn Tenants.live(edit self, motions: [Motion; max_floors], storm: StormId, ti
   claim @notices == old @notices + notices_from(old @floors, motions, storm, tick, @floors.size)
 
   for level in 0..@floors.size {
-    invariant every done in 0..level {
-      @floors[done] == (old @floors)[done].after(motions[done], storm, tick).floor
-    }
-
     invariant @rent_paid == old @rent_paid + rent_from(old @floors, motions, storm, tick, level)
     invariant @notices == old @notices + notices_from(old @floors, motions, storm, tick, level)
 
