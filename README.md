@@ -27,24 +27,46 @@ the chart's two gold humps low and level. A tall tower also needs two or three b
 floor, and they do most near the ground.
 
 ## What's proved
-These hold for each step of the game that finishes. It isn't proved that a step can't crash.
-- In each tick, both towers get the same wind and have the same floors and braces.
-- Whether a floor's tenants pay or leave depends on no other floor's motion. Nobody leaves a steady
-  floor, or stays on an unbearable one.
-- Each departure gives one notice, which names the storm with the largest share of that floor's
-  queasiness. Which storm is blowing at a given moment is only tested.
-- An occupied floor pays at its first steady moment in a month, and not again that month. Nobody
-  stays into the next month without paying, and the player gets every coin.
-- A purchase takes just its quoted price and builds what was asked for, a refused one changes
-  nothing, and the coins never fall below zero.
+The proofs are about the game's state, and stop short of the screen and the keys. They hold for each
+tick that finishes: buying and retuning are proved never to crash, but a tick isn't.
+- **The two towers.** They start alike, and have the same floors and braces. In each tick they get
+  the same wind, and it pushes each floor of both equally. The pendulum acts only by its pull on the
+  roof. No move changes the weather, and no purchase changes where either tower is or how fast it's
+  moving.
+- **Motion.** Each floor's recorder reads that floor's own change of speed. The floor is steady just
+  when its lingering peak is within a hundredth of gravity and no queasiness is left.
+- **Leaving.** Whether a floor's tenants pay or leave depends on no other floor's motion. They leave
+  only if it's unbearable, or if a month ends with their rent still held back. Nobody leaves a
+  steady floor, or stays on an unbearable one.
+- **Notices.** Each departure gives one notice, for the storm with the largest share of that floor's
+  queasiness, or the later of two equal ones. Storms never overlap, and each answers for the motion
+  from its arrival until the next one's. The first answers for the opening calm too, and it's only
+  tested that nobody is upset then.
+- **Rent.** An occupied floor pays at its first steady moment in a 28-day month, and not again that
+  month: 5 coins for floor 1, and one more for each floor above. An empty floor pays nothing. Nobody
+  stays into the next month without paying, and the player gets every coin, and none of the ghost's.
+- **Empty floors.** A new floor waits 7 days and an abandoned one 40, and is then let at its first
+  steady moment.
+- **Buying.** The player starts with five floors and 30 coins. The sixth floor costs 40 and each
+  after it 4 more, and a story's braces cost 5, 8 and 11. A purchase goes through whenever there's
+  time, room and money for it, takes just that price, and builds just what was asked for. A refused
+  one changes nothing, and the coins never fall below zero.
+- **Retuning** is free and immediate, and changes nothing but the one setting. The cable stays
+  between 0.1 and 5 m.
+- **Winning** takes the whole season, and tenants on all 16 of the player's own floors.
 
 ## What's only tested
-- The physics: the tower's rhythm against a textbook formula, the dashboard's "typical sway"
-  against the simulation, and that neither a setting nor winching feeds the sway.
-- The calendar, the weather, the amounts of rent and prices, and how fast queasiness builds and
-  fades.
+- That the physics is true to life: the tower's rhythm, its lean in a steady wind and the recorders'
+  readings against textbook formulas, and the dashboard's "typical sway" against the simulation.
+- That a tuned pendulum calms the tower, that every floor and brace changes its rhythm, and that
+  neither a setting nor winching feeds the sway.
+- The length of a day and of the season, the dates, the storms' names and winds, how much queasiness
+  is unbearable, and how fast it fades.
 - The balance: a simple player who retunes and braces usually wins, and one who does only one of
   them seldom does.
-- The screen and the keys.
+- The screen. Tests read it back, and check that each tower is drawn with its own sway and tenants
+  and to one scale, that the dashboard, the news and the summary give the right tower's figures,
+  that the price shown is the price paid, and that a notice shows the storm that it blames.
+- The keys, against a game that's played without a screen, and that pages and pauses stop the clock.
 
 That a floor's motion stays a finite number is checked at run time.
