@@ -91,6 +91,19 @@ test "building in mid-sway doesn't stop either tower" {
   expect game.real.sway == before.real.sway and game.ghost.sway == before.ghost.sway
 }
 
+test "a brace that's bought in a gust doesn't drive anyone out" {
+  var left_alone = Game.new(1)
+  left_alone.wait(18 * ticks_per_day)
+  expect left_alone.weather.wind(left_alone.now()) > 25.0
+  var braced = copy left_alone
+  braced.buy(:stiffen(0))
+  left_alone.wait(5 * ticks_per_day)
+  braced.wait(5 * ticks_per_day)
+  expect left_alone.real.tenants.floors.all(home => home.recorder.is_steady())
+  expect braced.real.tenants.notices == []
+  expect braced.real.tenants.floors.all(home => home.recorder.is_steady())
+}
+
 test "two players who build alike have the same ghost, however they tune" (
   seed: Int,
   moves: List<Move>,
