@@ -11,7 +11,11 @@ fn Game.wait(edit self, ticks: Int) {
 // Makes the listed moves in turn, one a day, and starts the list again when it runs out.
 fn Game.make_move(edit self, moves: [Move]) {
   if moves.is_empty() or @now() % ticks_per_day != 0 { return }
-  match moves[@now() / ticks_per_day % moves.size] {
+  @play(moves[@now() / ticks_per_day % moves.size])
+}
+
+fn Game.play(edit self, move: Move) {
+  match move {
     :buy(work) => @buy(work) catch _ {}
     :adjust(adjustment) => @adjust(adjustment)
   }
@@ -102,6 +106,50 @@ test "a brace that's bought in a gust doesn't drive anyone out" {
   expect left_alone.real.tenants.floors.all(home => home.recorder.is_steady())
   expect braced.real.tenants.notices == []
   expect braced.real.tenants.floors.all(home => home.recorder.is_steady())
+}
+
+// Both towers lean hard and stand still, in a wind as strong as any storm's, but with no gusts.
+fn leaning(height: Height) -> Game {
+  var game = Game { weather: weather.rising_to(33.0, ticks_per_month), coins: 10_000 }
+  while game.tower.height() < height { game.buy(:add_floor) }
+  game.wait(ticks_per_month)
+  game
+}
+
+// Waits, and returns the most that any floor of either tower moved.
+fn Game.roughest_in(edit self, ticks: Int) -> Int {
+  var roughest = 0
+  for _ in 0..ticks {
+    @tick()
+    for motion in @real.sway.motions { roughest = max(roughest, motion) }
+    for motion in @ghost.sway.motions { roughest = max(roughest, motion) }
+  }
+
+  roughest
+}
+
+test "without gusts, no run of moves upsets anyone" (height: Height, moves: List<(Move, u8)>) {
+  set_time_limit(120s)
+  var game = leaning(height)
+  for (move, pause) in moves.first_items(20) {
+    game.play(move)
+    expect game.roughest_in(pause % 32) <= comfort_limit
+  }
+
+  expect game.roughest_in(10 * ticks_per_day) <= comfort_limit
+}
+
+test "without gusts, one purchase can hardly be felt" {
+  var game = leaning(each(5, 10, 15))
+  game.buy(each(Work.add_floor, :stiffen(0), :stiffen(4)))
+  expect game.roughest_in(10 * ticks_per_day) <= comfort_limit / 10
+}
+
+test "without gusts, buying everything in one pause upsets nobody" {
+  var game = leaning(each(5, 10, 16))
+  while game.tower.height() < max_floors { game.buy(:add_floor) }
+  for count in 0..each(0, max_floors * max_braces) { game.buy(:stiffen(count % max_floors)) }
+  expect game.roughest_in(10 * ticks_per_day) <= comfort_limit
 }
 
 test "two players who build alike have the same ghost, however they tune" (

@@ -1,3 +1,9 @@
+// A season without gusts. Its wind rises too slowly to stir a tower, and then holds.
+pub fn rising_to(speed: F64, rise_ticks: Int) -> Weather {
+  winds = List.filled_by(season_ticks, tick => speed * ease(min(tick, rise_ticks), rise_ticks))
+  Weather { ..Weather.new(1), winds: Frozen.of(winds) }
+}
+
 test "a seed always gives the same season, and another gives another" {
   expect Weather.new(7) == Weather.new(7)
   expect Weather.new(7).winds != Weather.new(8).winds
