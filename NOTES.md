@@ -15,6 +15,7 @@
 4. Each occupied floor pays its rent once a month, in whole coins, and only while it feels steady.
 5. I pay just the price shown, never go into debt, and lose nothing when a purchase is refused.
 6. Tuning matters: a tuned pendulum calms the tower, and every floor or brace changes its rhythm.
+7. Building never jolts the tower: without gusts, nothing that I buy upsets a tenant.
 
 ## Other rules
 - A season is nine months of 28 days, with ten storms. A day takes 1.5 seconds.
@@ -27,6 +28,8 @@
 - A new floor stands empty for 7 days and an abandoned one for 40, and then until it feels steady.
 - The player starts with five floors and 30 coins. The sixth floor costs 40, and each after it costs
   4 more. A story takes three braces, at 5, 8 and 11 coins. Nothing can be sold back.
+- A new brace takes up its load gradually over 5 days, and a new floor its wind. The dashboard and
+  the news give the rhythm that the tower will have by then.
 - Retuning is free and immediate. The cable runs from 0.1 to 5 m, and winching never adds energy to
   the swing.
 - The ghost gets every floor and brace. It has tenants of its own, whose rent is only a comparison.

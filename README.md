@@ -24,7 +24,7 @@ It needs a UTF-8 terminal of at least 80 by 24.
 Steady tenants `^_^` pay rent, queasy ones `o_O` hold it back, and seasick ones `@~@` are about to
 leave. Each floor slows the tower's rhythm and each brace quickens it, so retune as you build: make
 the chart's two gold humps low and level. A tall tower also needs two or three braces for each new
-floor, and they do most near the ground.
+floor, and they do most near the ground. A brace takes five days to reach its full strength.
 
 ## What's proved
 The proofs are about the game's state, and stop short of the screen and the keys. They hold for each
@@ -60,6 +60,8 @@ tick that finishes: buying and retuning are proved never to crash, but a tick is
   readings against textbook formulas, and the dashboard's "typical sway" against the simulation.
 - That a tuned pendulum calms the tower, that every floor and brace changes its rhythm, and that
   neither a setting nor winching feeds the sway.
+- That building doesn't jolt the tower: new work takes up its load over five days, and in a strong
+  wind without gusts, no purchase upsets anyone.
 - The length of a day and of the season, the dates, the storms' names and winds, how much queasiness
   is unbearable, and how fast it fades.
 - The balance: a simple player who retunes and braces usually wins, and one who does only one of

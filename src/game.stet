@@ -62,16 +62,17 @@ pub fn Game.is_won(self) -> Bool {
 pub fn Game.tick(edit self) {
   // Both towers get the season's wind for this tick, and differ only in the pendulum.
   claim if not (old self).is_over() {
-    identical(@real, (old @real).after(@tower, @pendulum, @weather, (old self).now()))
-      and identical(@ghost, (old @ghost).after(@tower, none, @weather, (old self).now()))
+    identical(@real, (old @real).after(old @tower, @pendulum, @weather, (old self).now()))
+      and identical(@ghost, (old @ghost).after(old @tower, none, @weather, (old self).now()))
       and @ticks_played == old @ticks_played + 1
   }
 
   // The player gets all of the real tenants' rent, and none of the ghosts'.
   claim @coins - old @coins == @real.tenants.rent_paid - old @real.tenants.rent_paid
 
-  // Time builds nothing and retunes nothing, and it stops when the season ends.
-  claim @tower == old @tower and @pendulum == old @pendulum
+  // Time lets new work settle. It builds nothing, retunes nothing, and stops when the season ends.
+  claim if not (old self).is_over() { @tower == (old @tower).settled() }
+  claim @tower.braces == old @tower.braces and @pendulum == old @pendulum
   claim if (old self).is_over() { identical(self, old self) }
 
   if @is_over() { return }
@@ -79,6 +80,7 @@ pub fn Game.tick(edit self) {
   @real = @real.after(@tower, @pendulum, @weather, @now())
   @ghost = @ghost.after(@tower, none, @weather, @now())
   @coins += @real.tenants.rent_paid - rent_before
+  @tower.settle()
   @ticks_played += 1
 }
 

@@ -109,9 +109,10 @@ test "a brace that's bought in a gust doesn't drive anyone out" {
 }
 
 // Both towers lean hard and stand still, in a wind as strong as any storm's, but with no gusts.
-fn leaning(height: Height) -> Game {
+fn leaning(height: Height, bought_first: [Work] = []) -> Game {
   var game = Game { weather: weather.rising_to(33.0, ticks_per_month), coins: 10_000 }
   while game.tower.height() < height { game.buy(:add_floor) }
+  for work in bought_first { game.buy(work) }
   game.wait(ticks_per_month)
   game
 }
@@ -150,6 +151,19 @@ test "without gusts, buying everything in one pause upsets nobody" {
   while game.tower.height() < max_floors { game.buy(:add_floor) }
   for count in 0..each(0, max_floors * max_braces) { game.buy(:stiffen(count % max_floors)) }
   expect game.roughest_in(10 * ticks_per_day) <= comfort_limit
+}
+
+test "new work settles in five days, and is then as good as old" {
+  work = each(Work.add_floor, :stiffen(2))
+  var late = leaning(8), early = leaning(8, bought_first: [work])
+  late.buy(work)
+  late.wait(5 * ticks_per_day - 1)
+  early.wait(5 * ticks_per_day - 1)
+  expect late.tower != early.tower
+  late.tick()
+  early.tick()
+  expect late.tower == early.tower
+  expect (late.real.sway.roof_offset() / early.real.sway.roof_offset() - 1.0).abs() < 0.01
 }
 
 test "two players who build alike have the same ghost, however they tune" (

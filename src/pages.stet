@@ -18,7 +18,8 @@ const instructions = """
   Each floor slows the tower's rhythm, and each brace quickens it, so
   keep retuning the pendulum. Make the chart's two gold humps low and
   level. The peak behind them is the ghost tower, which has no pendulum.
-  A tall tower needs braces too, and they do most near the ground.
+  A tall tower needs braces too. They do most near the ground, and take
+  five days to reach their full strength.
 
   a    add a floor             ← →  shorten or lengthen the pendulum
   ↑ ↓  pick a story            - +  loosen or tighten its brake

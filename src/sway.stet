@@ -103,7 +103,7 @@ fn Sway.step(edit self, built: Tower, weight: Pendulum?, wind: F64) {
     )
 
     pull_from_below = @story_pull(built, level)
-    push = wind_push * wind * wind * (1.0 + exposure_per_level * F64(level))
+    push = wind_push * wind * wind * (1.0 + exposure_per_level * F64(level)) * built.cladding(level)
     @speeds[level] += (push + pull_from_above - pull_from_below) * step_seconds
     pull_from_above = pull_from_below
   }
@@ -167,7 +167,7 @@ spec fn speed_after(
   roof_pull: F64,
 ) -> F64 {
   if not (0 <= level < built.height()) { return 0.0 }
-  push = wind_push * wind * wind * (1.0 + exposure_per_level * F64(level))
+  push = wind_push * wind * wind * (1.0 + exposure_per_level * F64(level)) * built.cladding(level)
   above = if level == built.height() - 1 {
     roof_pull
   } else {

@@ -29,3 +29,10 @@ test "a brace does more near the ground" {
   level = each(1..12)
   expect tower_of(12, [level - 1]).rhythm().period < tower_of(12, [level]).rhythm().period
 }
+
+test "the rhythm counts new work in full" {
+  var built = tower_of(8)
+  built.stiffen(0)
+  built.add_floor()
+  expect built.rhythm() == tower_of(9, [0]).rhythm()
+}
