@@ -7,6 +7,10 @@
   moment by the month's end leaves without paying.
 - SPEC.md gives no ending. Here a game is one storm season, and the aim is to finish it with a full
   tower.
+- Should retuning take time? Here it's immediate, so winching from a good tuning to either end of
+  the cable in one pause can briefly upset a floor in a storm. It could ease in as new work does.
+- Should `q` ask first while the terminal is too small? Here it quits at once and the tower is lost,
+  though in play it asks.
 
 ## Rules that must always hold
 1. My tower and the ghost always get the same gusts, and only the pendulum sets them apart.

@@ -31,8 +31,8 @@ The proofs are about the game's state, and stop short of the screen and the keys
 tick that finishes: buying and retuning are proved never to crash, but a tick isn't.
 - **The two towers.** They start alike, and have the same floors and braces. In each tick they get
   the same wind, and it pushes each floor of both equally. The pendulum acts only by its pull on the
-  roof. No move changes the weather, and no purchase changes where either tower is or how fast it's
-  moving.
+  roof. No move changes the weather. A purchase doesn't move either tower at that instant, but how
+  they move afterward is only tested.
 - **Motion.** Each floor's recorder reads that floor's own change of speed. The floor is steady just
   when its lingering peak is within a hundredth of gravity and no queasiness is left.
 - **Leaving.** Whether a floor's tenants pay or leave depends on no other floor's motion. They leave
@@ -52,7 +52,7 @@ tick that finishes: buying and retuning are proved never to crash, but a tick is
   time, room and money for it, takes just that price, and builds just what was asked for. A refused
   one changes nothing, and the coins never fall below zero.
 - **Retuning** is free and immediate, and changes nothing but the one setting. The cable stays
-  between 0.1 and 5 m.
+  between 0.1 and 5 m. Nothing is proved about how tenants feel a sudden, large change.
 - **Winning** takes the whole season, and tenants on all 16 of the player's own floors.
 
 ## What's only tested
