@@ -1,14 +1,6 @@
 # Notes
 
 ## Open questions
-- SPEC.md says that every occupied floor pays once each month, and also that tenants pay only while
-  their floor feels steady. What does a queasy tenant owe? Here both hold: rent falls due on the
-  1st, a queasy tenant holds it back until the floor feels steady, and one who has had no steady
-  moment by the month's end leaves without paying.
-- SPEC.md gives no ending. Here a game is one storm season, and the aim is to finish it with a full
-  tower.
-- Should retuning take time? Here it's immediate, so winching from a good tuning to either end of
-  the cable in one pause can briefly upset a floor in a storm. It could ease in as new work does.
 - Should `q` ask first while the terminal is too small? Here it quits at once and the tower is lost,
   though in play it asks.
 
@@ -22,6 +14,7 @@
 7. Building never jolts the tower: without gusts, nothing that I buy upsets a tenant.
 
 ## Other rules
+- A game is one season, and is won by ending it with 16 occupied floors.
 - A season is nine months of 28 days, with ten storms. A day takes 1.5 seconds.
 - A floor feels steady while its motion is within a hundredth of gravity and earlier queasiness has
   worn off, which takes about a quiet week from the brink of leaving.
@@ -29,13 +22,15 @@
   names the later.
 - Floor 1 pays 5 coins a month, and each floor above pays one more. New tenants pay the whole month
   when they move in.
+- Rent falls due on the 1st. Queasy tenants hold it back until the floor feels steady, and leave
+  without paying if the month ends without a steady moment.
 - A new floor stands empty for 7 days and an abandoned one for 40, and then until it feels steady.
 - The player starts with five floors and 30 coins. The sixth floor costs 40, and each after it costs
   4 more. A story takes three braces, at 5, 8 and 11 coins. Nothing can be sold back.
 - A new brace takes up its load gradually over 5 days, and a new floor its wind. The dashboard and
   the news give the rhythm that the tower will have by then.
-- Retuning is free and immediate. The cable runs from 0.1 to 5 m, and winching never adds energy to
-  the swing.
+- Retuning is free and immediate, so winching far out of tune in a storm can be felt. The cable runs
+  from 0.1 to 5 m, and winching never adds energy to the swing.
 - The ghost gets every floor and brace. It has tenants of its own, whose rent is only a comparison.
 - The sway is drawn much larger than life, and to the same scale for both towers.
 - The clock stops while a page is open or the terminal is too small. Building and tuning still work
