@@ -1,5 +1,5 @@
 import ./balance { Player }
-import ./calendar { ticks_per_day, ticks_per_month }
+import ./calendar { season_ticks, ticks_per_day, ticks_per_month }
 import ./game { Building, Game }
 import ./pendulum { Adjustment, Pendulum }
 
@@ -66,13 +66,59 @@ test "space stops the clock, and f speeds it up" {
   expect screen.wait(ticks_per_day).contains("Sep 5 ")
 }
 
+fn Screen.resize(edit self, size: (Int, Int)) -> Text {
+  @session.resize(size)
+  @text()
+}
+
+// Plays on to this tick, or to the season's end, without buying or changing anything.
+fn Screen.skip_to(edit self, tick: Int) {
+  while @app.game.now() < tick and not @app.game.is_over() { @app.advance() }
+}
+
+const size_message = "The game is paused until the terminal is at least 80 by 24."
+const small_question = "Quit? y quit, n keep playing. This tower won't be saved."
+
 test "the game waits while the terminal is too small, and can still be quit" {
   var screen = started()
   screen.session.resize(each((79, 24), (80, 23)))
   expect screen.text().contains("at least 80 by 24")
   _ = screen.wait(5)
-  _ = screen.press("q")
+  _ = screen.press("qy")
   expect screen.app.game.now() == 0 and screen.session.has_quit()
+}
+
+test "q asks first in a small terminal, and the tower is still there afterward" {
+  var screen = started()
+  _ = screen.press("s")
+  before = screen.app.game
+  _ = screen.resize((79, 24))
+  expect screen.press("q").trim() == small_question
+  expect screen.press("a").trim() == small_question
+  expect screen.press(each("n", "\x1b")).trim() == size_message
+  expect screen.resize((80, 24)).contains("Stiffen 1 (1/3)")
+  expect screen.has_line("Sep 1 5/5 occupied 25 coins") and screen.app.page is none
+  expect screen.app.game == before and not screen.session.has_quit()
+}
+
+test "the question stays open as the terminal grows and shrinks" {
+  var screen = started()
+  _ = screen.resize((80, 23))
+  _ = screen.press("q")
+  expect screen.resize((80, 24)).contains("y quit   n keep playing")
+  expect screen.resize((10, 2)).starts_with("Quit? y") and not screen.session.has_quit()
+  _ = screen.press("y")
+  expect screen.session.has_quit()
+}
+
+test "once the season is over, q in a small terminal quits at once" {
+  var screen = started()
+  screen.skip_to(season_ticks)
+  expect screen.text().contains("Season 1 is over")
+  _ = screen.press(each("", "n", "nq"))  // The summary, the notices, or the question over them.
+  _ = screen.resize((79, 24))
+  _ = screen.press("q")
+  expect screen.session.has_quit()
 }
 
 test "a new floor puts the pendulum out of tune, until it's lengthened" {
