@@ -338,3 +338,41 @@ test "a refused key says why, and costs nothing" {
   expect screen.press("a").contains("You're 34 coins short.")
   expect screen.app.game == before
 }
+
+type Columns = Int where 1 <= it <= 100
+type Rows = Int where 1 <= it <= 30
+type Key = quit | yes | no | escape | enter | help | build | pause
+type Input = press(Key) | resize(Columns, Rows) | restore_size | beat
+
+table bytes_for(key: Key) -> Str {
+  :quit   => "q"
+  :yes    => "y"
+  :no     => "n"
+  :escape => "\x1b"
+  :enter  => "\r"
+  :help   => "?"
+  :build  => "a"
+  :pause  => " "
+}
+
+test "at any size, only q and then y ends a season that's being played" (inputs: List<Input>) {
+  set_time_limit(120s)
+  var screen = Screen {}, is_asking = false
+  _ = screen.text()
+  for input in inputs.first_items(40) {
+    (before, was_asking) = (screen.app.game, is_asking)
+    _ = match input {
+      :press(key) => screen.press(bytes_for(key))
+      :resize(columns, rows) => screen.resize((columns, rows))
+      :restore_size => screen.resize((80, 24))
+      :beat => screen.wait(1)
+    }
+
+    expect screen.session.has_quit() == (was_asking and input is :press(:yes))
+    if screen.session.has_quit() { break }
+    if input is :press(:quit) { is_asking = true }
+    if input is :press(:no | :escape) { is_asking = false }
+    expect (screen.app.page is :confirm_quit) == is_asking
+    if was_asking { expect screen.app.game == before }
+  }
+}
