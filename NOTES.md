@@ -1,9 +1,5 @@
 # Notes
 
-## Open questions
-- Should `q` ask first while the terminal is too small? Here it quits at once and the tower is lost,
-  though in play it asks.
-
 ## Rules that must always hold
 1. My tower and the ghost always get the same gusts, and only the pendulum sets them apart.
 2. Tenants leave only because of the motion recorded on their own floor.
@@ -12,6 +8,7 @@
 5. I pay just the price shown, never go into debt, and lose nothing when a purchase is refused.
 6. Tuning matters: a tuned pendulum calms the tower, and every floor or brace changes its rhythm.
 7. Building never jolts the tower: without gusts, nothing that I buy upsets a tenant.
+8. No single `q` loses a season that's still being played, whatever the terminal's size.
 
 ## Other rules
 - A game is one season, and is won by ending it with 16 occupied floors.
@@ -35,3 +32,6 @@
 - The sway is drawn much larger than life, and to the same scale for both towers.
 - The clock stops while a page is open or the terminal is too small. Building and tuning still work
   during a pause.
+- `q` asks first, and the question stays open through a resize. It takes the place of any open page.
+  In a small terminal it replaces the message about the size, and only `y`, `n` and Esc answer it.
+- Once the season is over, `q` quits at once from the summary, and always in a small terminal.

@@ -76,9 +76,19 @@ fn notices(edit app: App) {
 fn confirm_quit(edit app: App) {
   box("Quit?", 40, "y quit   n keep playing", () => {
     ui.label("This tower won't be saved.", align: :center)
-    if ui.is_pressed(:char('y')) { ui.quit() }
-    if ui.is_pressed(:char('n')) or ui.is_pressed(:escape) { app.close_page() }
+    handle_quit_answer(edit app)
   })
+}
+
+// The same question, for a terminal that's too small for the game.
+pub fn confirm_quit_without_box(edit app: App) {
+  ui.text("Quit? y quit, n keep playing. This tower won't be saved.")
+  handle_quit_answer(edit app)
+}
+
+fn handle_quit_answer(edit app: App) {
+  if ui.is_pressed(:char('y')) { ui.quit() }
+  if ui.is_pressed(:char('n')) or ui.is_pressed(:escape) { app.close_page() }
 }
 
 fn summary(edit app: App) {

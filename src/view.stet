@@ -24,13 +24,20 @@ const key_hints = [
 
 pub fn show(edit app: App) {
   ui.with_size((columns, rows) => {
-    if columns < min_columns or rows < min_rows {
-      ui.text("The game is paused until the terminal is at least {min_columns} by {min_rows}.")
-      if is_typed("q") { ui.quit() }
-    } else {
-      play(edit app)
-    }
+    if columns < min_columns or rows < min_rows { wait_for_room(edit app) } else { play(edit app) }
   })
+}
+
+fn wait_for_room(edit app: App) {
+  if app.page is :confirm_quit {
+    pages.confirm_quit_without_box(edit app)
+  } else {
+    ui.text("The game is paused until the terminal is at least {min_columns} by {min_rows}.")
+  }
+
+  if is_typed("q") {
+    if app.game.is_over() { ui.quit() } else { app.page = :confirm_quit }
+  }
 }
 
 fn play(edit app: App) {
