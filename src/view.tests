@@ -376,3 +376,35 @@ test "at any size, only q and then y ends a season that's being played" (inputs:
     if was_asking { expect screen.app.game == before }
   }
 }
+
+const first_of_april = 7 * ticks_per_month
+const first_of_may = 8 * ticks_per_month
+
+// Season 5, left alone until this tick and then paused.
+fn paused_at(tick: Int) -> Screen {
+  var screen = Screen { app: App.new(5) }
+  _ = screen.press("\r")
+  screen.skip_to(tick)
+  _ = screen.press(" ")
+  screen
+}
+
+test "a floor that's bought at the last moment of May 21 is let at the season's last" {
+  var screen = paused_at(first_of_may + 21 * ticks_per_day - 1)
+  expect screen.has_line("May 21 5/5 occupied 345 coins")
+  expect screen.press("a" + up.repeat(5)).contains("To let in 7 days")
+  expect screen.has_line("May 21 5/6 occupied 305 coins")
+  screen.skip_to(season_ticks - 1)
+  expect screen.has_line("May 28 5/6 occupied") and screen.has_line("To let today")
+  screen.skip_to(season_ticks)
+  expect screen.has_line("Your tower 6 0 325 ")
+}
+
+test "from May 22, braces are sold but floors aren't" {
+  var screen = paused_at(first_of_may + 21 * ticks_per_day)
+  expect screen.has_line("a Add a floor --")
+  expect screen.press("a").contains("It's too late to let a new floor this season.")
+  expect screen.has_line("May 22 5/5 occupied 345 coins")
+  expect screen.press("s").contains("Story 1 is stiffer.")
+  expect screen.has_line("May 22 5/5 occupied 340 coins")
+}
