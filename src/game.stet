@@ -162,6 +162,12 @@ pub fn Game.buy(edit self, work: Work) {
   // Nothing is free, and building never earns coins.
   claim if succeeds { @coins < old @coins }
 
+  // Nobody pays for a floor whose wait for tenants would outlast the season.
+  claim if succeeds and work is :add_floor {
+    @real.tenants.floors[old @tower.height()].lease is :vacant(wait)
+      and @ticks_played + wait < season_ticks
+  }
+
   // Building evicts nobody, and doesn't make anyone's rent due again.
   claim every story, home in old @real.tenants.floors { @real.tenants.floors[story] == home }
 
