@@ -24,6 +24,8 @@
 - A new floor stands empty for 7 days and an abandoned one for 40, and then until it feels steady.
 - The player starts with five floors and 30 coins. The sixth floor costs 40, and each after it costs
   4 more. A story takes three braces, at 5, 8 and 11 coins. Nothing can be sold back.
+- From the start of May 22, a new floor couldn't be let in time, so none is sold. The refusal says so
+  whatever the coins, unless the tower is topped out. Braces are sold to the end.
 - A new brace takes up its load gradually over 5 days, and a new floor its wind. The dashboard and
   the news give the rhythm that the tower will have by then.
 - Retuning is free and immediate, so winching far out of tune in a storm can be felt. The cable runs

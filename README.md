@@ -24,7 +24,8 @@ It needs a UTF-8 terminal of at least 80 by 24.
 Steady tenants `^_^` pay rent, queasy ones `o_O` hold it back, and seasick ones `@~@` are about to
 leave. Each floor slows the tower's rhythm and each brace quickens it, so retune as you build: make
 the chart's two gold humps low and level. A tall tower also needs two or three braces for each new
-floor, and they do most near the ground. A brace takes five days to reach its full strength.
+floor, and they do most near the ground. A brace takes five days to reach its full strength. A floor
+takes a week to let, so the last day to buy one is May 21.
 
 ## What's proved
 The proofs are about the game's state, and stop short of the screen and the keys. They hold for each
@@ -50,7 +51,8 @@ tick that finishes: buying and retuning are proved never to crash, but a tick is
 - **Buying.** The player starts with five floors and 30 coins. The sixth floor costs 40 and each
   after it 4 more, and a story's braces cost 5, 8 and 11. A purchase goes through whenever there's
   time, room and money for it, takes just that price, and builds just what was asked for. A refused
-  one changes nothing, and the coins never fall below zero.
+  one changes nothing, and the coins never fall below zero. Floors are sold until the end of May 21,
+  and never when their wait would outlast the season. Braces are sold to the end.
 - **Retuning** is free and immediate, and changes nothing but the one setting. The cable stays
   between 0.1 and 5 m. Nothing is proved about how tenants feel a sudden, large change.
 - **Winning** takes the whole season, and tenants on all 16 of the player's own floors.

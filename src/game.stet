@@ -10,7 +10,15 @@ import ./weather { Weather }
 const starting_coins = 30
 
 pub type Work = add_floor | stiffen(Level)
-pub type Refusal = season_over | topped_out | no_such_story | fully_braced | short_by(Int)
+
+pub type Refusal =
+  | season_over
+  | topped_out
+  | too_late_to_let
+  | no_such_story
+  | fully_braced
+  | short_by(Int)
+
 pub type Quote = costs(Int) | refused(Refusal)
 
 pub data Building { sway: Sway = Sway.new(), tenants: Tenants = Tenants.new() }
@@ -57,6 +65,11 @@ pub fn Game.is_won(self) -> Bool {
       and every home in @real.tenants.floors { home.lease is :occupied })
 
   @is_over() and @real.tenants.occupied_floors() == max_floors
+}
+
+// A floor is let, at the earliest, in the tick after its wait runs out.
+fn Game.is_too_late_to_let(self, home: Floor) -> Bool {
+  home.lease is :vacant(wait) and @ticks_played + wait >= season_ticks
 }
 
 pub fn Game.tick(edit self) {
@@ -125,10 +138,10 @@ pub fn Game.adjust(edit self, adjustment: Adjustment) {
 }
 
 pub fn Game.quote(self, work: Work) -> Quote {
-  // Work has a price whenever there's time and room for it.
+  // Work has a price whenever there's time and room for it. A floor's time runs out on May 22.
   claim (result is :costs(_))
     == (not @is_over() and match work {
-      :add_floor => @tower.height() < 16
+      :add_floor => @tower.height() < 16 and @now() < (8 * 28 + 21) * calendar.ticks_per_day
       :stiffen(story) => story < @tower.height() and @tower.braces[story] < 3
     })
 
@@ -143,6 +156,7 @@ pub fn Game.quote(self, work: Work) -> Quote {
   if @is_over() { return :refused(:season_over) }
   match work {
     :add_floor if @tower.height() == max_floors => :refused(:topped_out)
+    :add_floor if @is_too_late_to_let(Floor.just_built()) => :refused(:too_late_to_let)
     :add_floor => :costs(20 + 4 * @tower.height())
     :stiffen(level) if level >= @tower.height() => :refused(:no_such_story)
     :stiffen(level) if @tower.braces[level] == max_braces => :refused(:fully_braced)

@@ -88,6 +88,17 @@ test "a floor is for sale at just the moments when it could still be let" {
   }
 }
 
+test "from May 22 a floor is refused as too late, with or without coins, unless it's topped out" {
+  var game = Game { ..Game.new(1), coins: 10_000 }
+  (height, reason) = each((5, Refusal.too_late_to_let), (15, :too_late_to_let), (16, :topped_out))
+  while game.tower.height() < height { game.buy(:add_floor) }
+  game.coins = each(0, 10_000)
+  game.ticks_played = each(season_ticks - 7 * ticks_per_day, season_ticks - 1)
+  before = game
+  expect game.buy(:add_floor) fails (reason)
+  expect game == before
+}
+
 test "nothing moves once the season is over" {
   var game = Game.new(1)
   game.wait(season_ticks - 1)

@@ -24,6 +24,7 @@ pub fn refusal(reason: Refusal) -> Text {
   match reason {
     :season_over => "The season is over."
     :topped_out => "The tower is topped out at {max_floors} floors. Now keep them full!"
+    :too_late_to_let => "It's too late to let a new floor this season."
     :no_such_story => "That story hasn't been built."
     :fully_braced => "That story is as stiff as it gets. Pick another with ↑ and ↓."
     :short_by(amount) => "You're {coins(amount)} short. Rent is due on the 1st."
