@@ -408,3 +408,26 @@ test "from May 22, braces are sold but floors aren't" {
   expect screen.press("s").contains("Story 1 is stiffer.")
   expect screen.has_line("May 22 5/5 occupied 340 coins")
 }
+
+test "a floor that's abandoned in April is too late to let" {
+  var screen = paused_at(first_of_april + 9 * ticks_per_day)
+  _ = screen.press("a".repeat(7) + up.repeat(10))
+  while not screen.app.game.real.tenants.notices.any(notice => notice.level == 10) {
+    screen.app.advance()
+  }
+
+  expect screen.has_line("Floor 11 blames Igor Apr")
+  expect screen.has_line("Too late to let Rent 15")
+}
+
+test "a floor that's too shaky to let is too late once it can't recover in time" {
+  var screen = started()
+  while screen.app.game.now() < season_ticks - ticks_per_day {
+    screen.app.game.buy(:add_floor) catch _ {}
+    screen.app.advance()
+  }
+
+  level = screen.app.game.real.tenants.floors.find_last_where(home => home.lease is :vacant(0))
+  _ = screen.press(up.repeat(level else panic("no floor has finished its wait")))
+  expect screen.has_line("Too late to let")
+}
