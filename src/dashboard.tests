@@ -1,4 +1,5 @@
 import ./floor { Floor }
+import ./helpers { after_stillness }
 import ./pendulum { Adjustment }
 import ./tower { max_floors }
 
@@ -45,6 +46,28 @@ test "the floor report is about the player's own floor, with the ghost's motion 
   }
 
   expect differences == Set.of(["tenants", "rent", "motion"])
+}
+
+type LastWeeks = Int where 0 <= it <= 45 * calendar.ticks_per_day
+
+test "a floor says that it's too late to let just when it can't get tenants" (
+  seed: Int,
+  ticks_left: LastWeeks,
+) {
+  set_time_limit(120s)
+  var season = Game.new(seed), too_late = List<Level>()
+  neglect(edit season, calendar.season_ticks - ticks_left)
+  for level, home in season.real.tenants.floors {
+    report = lines_under("Floor {level + 1}", lines_shown(season, level))[0]
+    is_hopeless = not home.is_occupied() and not after_stillness(home, season).is_occupied()
+    expect report.starts_with("Too late to let Rent") == is_hopeless
+    if is_hopeless { too_late.push(level) }
+  }
+
+  while not season.is_over() {
+    season.tick()
+    expect too_late.all(level => not season.real.tenants.floors[level].is_occupied())
+  }
 }
 
 test "the latest notices are the player's own, newest first" {

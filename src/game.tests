@@ -1,5 +1,5 @@
 import ./calendar { ticks_per_day, ticks_per_month }
-import ./helpers { Height }
+import ./helpers { Height, after_stillness }
 import ./recorder { comfort_limit }
 
 type Move = buy(Work) | adjust(Adjustment)
@@ -68,22 +68,12 @@ test "some work is refused at any price" {
   expect game.buy(:stiffen(1)) fails :season_over
 }
 
-// What becomes of a floor by the season's end, if it never moves again.
-fn Game.after_stillness(self, home: Floor) -> Floor {
-  var still = home
-  for tick in @ticks_played..season_ticks {
-    still = still.after(0, @weather.storm_responsible(tick), tick).floor
-  }
-
-  still
-}
-
 test "a floor is for sale at just the moments when it could still be let" {
   set_time_limit(120s)
   var game = Game.new(1)
   for ticks_played in 0..=season_ticks {
     game.ticks_played = ticks_played
-    can_be_let = game.after_stillness(Floor.just_built()).is_occupied()
+    can_be_let = after_stillness(Floor.just_built(), game).is_occupied()
     expect (game.quote(:add_floor) is :costs(_)) == can_be_let
   }
 }

@@ -1,3 +1,6 @@
+import ./calendar { season_ticks }
+import ./floor { Floor }
+import ./game { Game }
 import ./tower { Level, Tower, max_braces, max_floors, settling_ticks, starting_floors }
 
 pub type Height = Int where starting_floors <= it <= max_floors
@@ -13,4 +16,15 @@ pub fn tower_of(height: Height, braced: [Level] = []) -> Tower {
 
   for _ in 0..settling_ticks { built.settle() }
   built
+}
+
+// What becomes of a floor by the season's end, if it never moves again.
+pub fn after_stillness(home: Floor, season: Game) -> Floor {
+  if season.is_over() { return home }
+  var still = home
+  for tick in season.now()..season_ticks {
+    still = still.after(0, season.weather.storm_responsible(tick), tick).floor
+  }
+
+  still
 }
