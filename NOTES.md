@@ -1,5 +1,10 @@
 # Notes
 
+## Open questions
+- Is it too late to let a floor whose wait ends in time, but whose queasiness couldn't wear off by
+  the season's end even if it never moved again? Here it is, since no brace can save it. That's
+  common in a badly tuned tower's last days. It could go on saying "Too shaky to let" instead.
+
 ## Rules that must always hold
 1. My tower and the ghost always get the same gusts, and only the pendulum sets them apart.
 2. Tenants leave only because of the motion recorded on their own floor.
@@ -9,6 +14,8 @@
 6. Tuning matters: a tuned pendulum calms the tower, and every floor or brace changes its rhythm.
 7. Building never jolts the tower: without gusts, nothing that I buy upsets a tenant.
 8. No single `q` loses a season that's still being played, whatever the terminal's size.
+9. A floor that counts down to its letting has tenants by the season's end, so long as it stays
+   steady. One that says "Too late to let" never gets any.
 
 ## Other rules
 - A game is one season, and is won by ending it with 16 occupied floors.
@@ -22,6 +29,8 @@
 - Rent falls due on the 1st. Queasy tenants hold it back until the floor feels steady, and leave
   without paying if the month ends without a steady moment.
 - A new floor stands empty for 7 days and an abandoned one for 40, and then until it feels steady.
+- An empty floor says "Too late to let" from the moment that it couldn't be let before the season
+  ends, however still it stayed. So does every floor that's empty when the season is over.
 - The player starts with five floors and 30 coins. The sixth floor costs 40, and each after it costs
   4 more. A story takes three braces, at 5, 8 and 11 coins. Nothing can be sold back.
 - From the start of May 22, a new floor couldn't be let in time, so none is sold. The refusal says so

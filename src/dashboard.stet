@@ -117,7 +117,10 @@ fn price_tag(season: Game, title: Str, work: Work) {
 
 fn floor_report(season: Game, level: Level) {
   home = season.real.tenants.floors[level]
-  spread(words.tenancy(home), "Rent {tenants.rent(level)}{words.rent_state(home, season.now())}")
+  spread(
+    words.tenancy(home, season),
+    "Rent {tenants.rent(level)}{words.rent_state(home, season.now())}",
+  )
   ghost_felt = season.ghost.tenants.floors[level].recorder.felt
   spread(
     "Motion {home.recorder.felt * 100 / comfort_limit}% of limit",

@@ -35,11 +35,11 @@ test "the floor report is about the player's own floor, with the ghost's motion 
     for level, home in season.real.tenants.floors {
       twin = season.ghost.tenants.floors[level]
       expect lines_under("Floor {level + 1}", lines_shown(season, level)) == [
-        "{words.tenancy(home)} Rent {5 + level}{words.rent_state(home, now)}",
+        "{words.tenancy(home, season)} Rent {5 + level}{words.rent_state(home, now)}",
         "Motion {percent_of_limit(home)}% of limit Ghost {percent_of_limit(twin)}%",
       ]
 
-      if words.tenancy(home) != words.tenancy(twin) { differences.add("tenants") }
+      if words.tenancy(home, season) != words.tenancy(twin, season) { differences.add("tenants") }
       if words.rent_state(home, now) != words.rent_state(twin, now) { differences.add("rent") }
       if percent_of_limit(home) != percent_of_limit(twin) { differences.add("motion") }
     }

@@ -67,9 +67,22 @@ pub fn Game.is_won(self) -> Bool {
   @is_over() and @real.tenants.occupied_floors() == max_floors
 }
 
-// A floor is let, at the earliest, in the tick after its wait runs out.
-fn Game.is_too_late_to_let(self, home: Floor) -> Bool {
-  home.lease is :vacant(wait) and @ticks_played + wait >= season_ticks
+// Whether the floor is empty, and will still be at the season's end even if it never moves again.
+pub fn Game.is_too_late_to_let(self, home: Floor) -> Bool {
+  :vacant(wait) = home.lease else return false
+
+  // Tenants come in the tick after the wait runs out, at the earliest.
+  if @ticks_played + wait >= season_ticks { return true }
+  if home.recorder.is_steady() { return false }
+
+  // They won't come until its queasiness has worn off, either.
+  var record = home.recorder
+  for tick in @ticks_played..season_ticks {
+    record = record.after(0, @weather.storm_responsible(tick))
+    if record.is_steady() { return false }
+  }
+
+  true
 }
 
 pub fn Game.tick(edit self) {

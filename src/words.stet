@@ -1,7 +1,7 @@
 // How the game's events and amounts are put to the player.
 import ./calendar
 import ./floor { Floor }
-import ./game { Refusal }
+import ./game { Game, Refusal }
 import ./pendulum { Adjustment }
 import ./tenants { Notice }
 import ./tower { max_floors }
@@ -39,7 +39,8 @@ pub table advice(adjustment: Adjustment?) -> Str {
   none            => "In tune"
 }
 
-pub fn tenancy(home: Floor) -> Text {
+pub fn tenancy(home: Floor, season: Game) -> Text {
+  if season.is_too_late_to_let(home) { return "Too late to let" }
   match (home.lease, home.recorder.feeling()) {
     (:occupied, :steady) => "Steady"
     (:occupied, :queasy) => "Queasy"

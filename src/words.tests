@@ -8,17 +8,20 @@ fn shaken(home: Floor, ticks: Int, motion: Motion) -> Floor {
 }
 
 test "tenants are described by how they feel" {
-  expect tenancy(Floor.occupied()) == "Steady"
-  expect tenancy(shaken(Floor.occupied(), 1, 20_000)) == "Queasy"
-  expect tenancy(shaken(Floor.occupied(), 30, 20_000)) == "Seasick!"
-  expect tenancy(shaken(Floor.occupied(), 60, 20_000)) == "To let in 40 days"
+  season = Game.new(1)
+  expect tenancy(Floor.occupied(), season) == "Steady"
+  expect tenancy(shaken(Floor.occupied(), 1, 20_000), season) == "Queasy"
+  expect tenancy(shaken(Floor.occupied(), 30, 20_000), season) == "Seasick!"
+  expect tenancy(shaken(Floor.occupied(), 60, 20_000), season) == "To let in 40 days"
 }
 
 test "an empty floor counts down, and is only called too shaky if it is" {
-  expect tenancy(Floor.just_built()) == "To let in 7 days"
-  expect tenancy(shaken(Floor.just_built(), 7 * ticks_per_day - 1, 0)) == "To let in 1 day"
-  expect tenancy(shaken(Floor.just_built(), 7 * ticks_per_day, 11_000)) == "Too shaky to let"
-  expect tenancy(shaken(Floor.just_built(), 7 * ticks_per_day, 0)) == "To let today"
+  season = Game.new(1)
+  expect tenancy(Floor.just_built(), season) == "To let in 7 days"
+  expect tenancy(shaken(Floor.just_built(), 7 * ticks_per_day - 1, 0), season) == "To let in 1 day"
+  expect tenancy(shaken(Floor.just_built(), 7 * ticks_per_day, 11_000), season)
+    == "Too shaky to let"
+  expect tenancy(shaken(Floor.just_built(), 7 * ticks_per_day, 0), season) == "To let today"
 }
 
 test "rent shows as paid for this month only, and as held back only by the queasy" {
