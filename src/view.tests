@@ -431,3 +431,19 @@ test "a floor that's too shaky to let is too late once it can't recover in time"
   _ = screen.press(up.repeat(level else panic("no floor has finished its wait")))
   expect screen.has_line("Too late to let")
 }
+
+fn Screen.news(edit self) -> Text { @text().lines()[22].trim() }
+
+test "a player who's short is told of rent day in April, but not in May" {
+  (first, title, news) = each(
+    (
+      first_of_april,
+      "Apr 10 5/11 occupied 10 coins",
+      "You're 54 coins short. Rent is due on the 1st.",
+    ),
+    (first_of_may, "May 10 5/11 occupied 45 coins", "You're 19 coins short."),
+  )
+  var screen = paused_at(first + 9 * ticks_per_day)
+  _ = screen.press("a".repeat(7))
+  expect screen.has_line(title) and screen.news() == news
+}
