@@ -1,6 +1,6 @@
 import ./balance { Player }
 import ./calendar { season_ticks, ticks_per_day, ticks_per_month }
-import ./game { Building, Game }
+import ./game { Building, Game, Work }
 import ./pendulum { Adjustment, Pendulum }
 
 const up = "\x1b[A"
@@ -446,4 +446,35 @@ test "a player who's short is told of rent day in April, but not in May" {
   var screen = paused_at(first + 9 * ticks_per_day)
   _ = screen.press("a".repeat(7))
   expect screen.has_line(title) and screen.news() == news
+}
+
+// Returns whether the news says that the player is short, and checks how it goes on.
+fn check_shortfall(app: App) -> Bool {
+  (_, some(rest)) = (app.news?.text else "").cut_text(" short.") else return false
+  is_may = calendar.date(app.game.now()).starts_with("May")
+  expect rest == if is_may { "" } else { " Rent is due on the 1st." }
+  true
+}
+
+test "the news promises a rent day just while there's one to come" {
+  set_time_limit(120s)
+  var app = App { ..App.new(each(1, 5)), page: none, is_fast: each(false, true) }
+  var refused = Set<(Bool, Bool)>()
+  ticks_between_sprees = each(1, 100)
+  while not app.game.is_over() {
+    if app.game.now() % ticks_between_sprees == 0 {
+      braces = List.filled_by(app.game.tower.height(), level => Work.stiffen(level))
+      for work in braces + [:add_floor] {
+        app.buy(work)
+        if check_shortfall(app) {
+          refused.add((work is :add_floor, app.game.now() >= first_of_may))
+        }
+      }
+    }
+
+    app.advance()
+    _ = check_shortfall(app)  // News stays up for days, so April's can last into May.
+  }
+
+  expect refused.size == 4  // Floors and braces were both refused, before May and in it.
 }
