@@ -35,6 +35,8 @@
   4 more. A story takes three braces, at 5, 8 and 11 coins. Nothing can be sold back.
 - From the start of May 22, a new floor couldn't be let in time, so none is sold. The refusal says so
   whatever the coins, unless the tower is topped out. Braces are sold to the end.
+- A player who's short of coins is reminded that rent is due on the 1st, but not from May 1 on, even
+  by a refusal that's still showing from April.
 - A new brace takes up its load gradually over 5 days, and a new floor its wind. The dashboard and
   the news give the rhythm that the tower will have by then.
 - Retuning is free and immediate, so winching far out of tune in a storm can be felt. The cable runs

@@ -72,6 +72,7 @@ tick that finishes: buying and retuning are proved never to crash, but a tick is
   and to one scale, that the dashboard, the news and the summary give the right tower's figures,
   that the price shown is the price paid, and that a notice shows the storm that it blames.
 - The keys, against a game that's played without a screen, and that pages and pauses stop the clock.
+- That the news promises no rent day in May.
 - That it takes `q` and then `y` to quit a season that's being played, at any terminal size.
 
 That a floor's motion stays a finite number is checked at run time.

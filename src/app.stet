@@ -1,13 +1,13 @@
 // The state of the interface around a game. It knows nothing of keys or the screen.
 import ./calendar { ticks_per_day }
-import ./game { Game, Work }
+import ./game { Game, Refusal, Work }
 import ./tower { Level }
 import ./words
 
 const news_ticks = 5 * ticks_per_day
 const fast_forward_ticks = 4
 
-pub data News { text: Text, is_bad: Bool, until: Int }
+pub data News { text: Text, is_bad: Bool, until: Int, refusal: Refusal? = none }
 
 // The clock stops while a page is open.
 pub type Page = help | notices | confirm_quit | summary
@@ -40,6 +40,12 @@ pub fn App.advance(edit self) {
 
   if @game.is_over() { @page = :summary }
   if @news is some(shown) and @game.now() >= shown.until { @news = none }
+
+  // A refusal from the end of April mustn't go on promising a rent day in May.
+  if edit @news is some(shown) and shown.refusal is some(reason) {
+    shown.text = words.refusal(reason, @game.now())
+  }
+
   rent = @game.real.tenants.rent_paid - rent_before
   if @game.real.tenants.notices[notices_before..].last() is some(notice) {
     @announce(words.notice(notice, @game.weather), is_bad: true)
@@ -54,7 +60,10 @@ fn App.has_fresh_notice(self) -> Bool {
 }
 
 pub fn App.buy(edit self, work: Work) {
-  @game.buy(work) catch reason { return @announce(words.refusal(reason), is_bad: true) }
+  @game.buy(work) catch reason {
+    return @announce(words.refusal(reason, @game.now()), is_bad: true, refusal: reason)
+  }
+
   period = words.seconds(@game.tower.rhythm().period)
   @announce(match work {
     :add_floor => "Floor {@game.tower.height()} is up. The tower's rhythm slows to {period}."
@@ -70,6 +79,6 @@ pub fn App.select_below(edit self) {
   if @selected > 0 { @selected -= 1 }
 }
 
-fn App.announce(edit self, take text: Text, is_bad: Bool = false) {
-  @news = News { text, is_bad, until: @game.now() + news_ticks }
+fn App.announce(edit self, take text: Text, is_bad: Bool = false, refusal: Refusal? = none) {
+  @news = News { text, is_bad, until: @game.now() + news_ticks, refusal }
 }

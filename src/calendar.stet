@@ -23,6 +23,8 @@ pub fn ends_month(tick: Tick) -> Bool {
   (tick + 1) % ticks_per_month == 0
 }
 
+pub fn is_last_month(tick: Tick) -> Bool { month(tick) == months - 1 }
+
 pub fn date(tick: Tick) -> Text {
   "{month_names[month(tick)]} {tick % ticks_per_month / ticks_per_day + 1}"
 }

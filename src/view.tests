@@ -458,22 +458,25 @@ fn check_shortfall(app: App) -> Bool {
 
 test "the news promises a rent day just while there's one to come" {
   set_time_limit(120s)
-  var app = App { ..App.new(each(1, 5)), page: none, is_fast: each(false, true) }
   var refused = Set<(Bool, Bool)>()
-  ticks_between_sprees = each(1, 100)
-  while not app.game.is_over() {
-    if app.game.now() % ticks_between_sprees == 0 {
-      braces = List.filled_by(app.game.tower.height(), level => Work.stiffen(level))
-      for work in braces + [:add_floor] {
-        app.buy(work)
-        if check_shortfall(app) {
-          refused.add((work is :add_floor, app.game.now() >= first_of_may))
+  (is_fast, ticks_between_sprees) = (each(false, true), each(1, 100))
+  for seed in 1..=5 {
+    var app = App { ..App.new(u32(seed)), page: none, is_fast }
+    while not app.game.is_over() {
+      if app.game.now() % ticks_between_sprees == 0 {
+        // If bracing began sooner, there'd be no braces left to buy in May.
+        stories = if app.game.now() < 6 * ticks_per_month { 0 } else { app.game.tower.height() }
+        for work in List.filled_by(stories, level => Work.stiffen(level)) + [:add_floor] {
+          app.buy(work)
+          if check_shortfall(app) {
+            refused.add((work is :add_floor, app.game.now() >= first_of_may))
+          }
         }
       }
-    }
 
-    app.advance()
-    _ = check_shortfall(app)  // News stays up for days, so April's can last into May.
+      app.advance()
+      _ = check_shortfall(app)  // News stays up for days, so April's can last into May.
+    }
   }
 
   expect refused.size == 4  // Floors and braces were both refused, before May and in it.

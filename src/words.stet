@@ -20,13 +20,14 @@ pub fn notice(given: Notice, season: Weather) -> Text {
   "{calendar.date(given.tick)}, floor {given.level + 1}: \"{reason}\""
 }
 
-pub fn refusal(reason: Refusal) -> Text {
+pub fn refusal(reason: Refusal, now: calendar.Tick) -> Text {
   match reason {
     :season_over => "The season is over."
     :topped_out => "The tower is topped out at {max_floors} floors. Now keep them full!"
     :too_late_to_let => "It's too late to let a new floor this season."
     :no_such_story => "That story hasn't been built."
     :fully_braced => "That story is as stiff as it gets. Pick another with ↑ and ↓."
+    :short_by(amount) if calendar.is_last_month(now) => "You're {coins(amount)} short."
     :short_by(amount) => "You're {coins(amount)} short. Rent is due on the 1st."
   }
 }
