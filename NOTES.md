@@ -33,8 +33,8 @@
   ends, however still it stayed. So does every floor that's empty when the season is over.
 - The player starts with five floors and 30 coins. The sixth floor costs 40, and each after it costs
   4 more. A story takes three braces, at 5, 8 and 11 coins. Nothing can be sold back.
-- From the start of May 22, a new floor couldn't be let in time, so none is sold. The refusal says so
-  whatever the coins, unless the tower is topped out. Braces are sold to the end.
+- From the start of May 22, a new floor couldn't be let in time, so none is sold. The refusal says
+  so whatever the coins, unless the tower is topped out. Braces are sold to the end.
 - A player who's short of coins is reminded that rent is due on the 1st, but not from May 1 on, even
   by a refusal that's still showing from April.
 - A new brace takes up its load gradually over 5 days, and a new floor its wind. The dashboard and

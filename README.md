@@ -48,6 +48,9 @@ tick that finishes: buying and retuning are proved never to crash, but a tick is
   stays into the next month without paying, and the player gets every coin, and none of the ghost's.
 - **Empty floors.** A new floor waits 7 days and an abandoned one 40, and is then let at its first
   steady moment.
+- **Too late to let.** An empty floor counts as too late if its wait outlasts the season, and so
+  does every empty floor once the season is over. A steady floor counts as too late for no other
+  reason, and one that's in time has tenants by the end if it stays steady.
 - **Buying.** The player starts with five floors and 30 coins. The sixth floor costs 40 and each
   after it 4 more, and a story's braces cost 5, 8 and 11. A purchase goes through whenever there's
   time, room and money for it, takes just that price, and builds just what was asked for. A refused
@@ -72,6 +75,9 @@ tick that finishes: buying and retuning are proved never to crash, but a tick is
   and to one scale, that the dashboard, the news and the summary give the right tower's figures,
   that the price shown is the price paid, and that a notice shows the storm that it blames.
 - The keys, against a game that's played without a screen, and that pages and pauses stop the clock.
+- That an unsteady floor says "Too late to let" just when it couldn't be let even in perfect
+  stillness, and that no floor which says so is ever let. Only one step of that is proved: no tick's
+  motion leaves a floor better off than stillness would.
 - That the news promises no rent day in May.
 - That it takes `q` and then `y` to quit a season that's being played, at any terminal size.
 

@@ -48,10 +48,16 @@ pub fn Recorder.after(self, motion: Motion, storm: StormId) -> Recorder {
     }
   }
 
+  // The peak and the doses fade at rates that depend on nothing but their own size.
+  claim result.felt == max(motion, lingering(@felt))
+  claim if result.felt <= comfort_limit {
+    every id, dose in @doses { result.doses[id] == faded(dose) }
+  }
+
   // Gentle motion never upsets a floor.
   claim if motion <= comfort_limit and @is_steady() { result.is_steady() }
 
-  felt = max(motion, @felt - @felt.ceil_div(60))
+  felt = max(motion, lingering(@felt))
   var doses = @doses
   if felt > comfort_limit {
     doses[storm] += felt - comfort_limit
@@ -61,6 +67,23 @@ pub fn Recorder.after(self, motion: Motion, storm: StormId) -> Recorder {
 
   Recorder { felt, doses }
 }
+
+// No motion leaves a floor better off than stillness does, so stillness is its best chance.
+pub proof fn stillness_is_best(still: Recorder, moved: Recorder, motion: Motion, storm: StormId) {
+  require still.is_no_worse_than(moved)
+
+  claim if still.after(0, storm) returns rested {
+    if moved.after(motion, storm) returns shaken { rested.is_no_worse_than(shaken) }
+  }
+
+  claim if moved.is_steady() { still.is_steady() }
+}
+
+spec fn Recorder.is_no_worse_than(self, other: Recorder) -> Bool {
+  @felt <= other.felt and every id, dose in @doses { dose <= other.doses[id] }
+}
+
+fn lingering(peak: Motion) -> Motion { peak - peak.ceil_div(60) }
 
 // From the brink of leaving, it takes about a quiet week to feel steady again.
 fn faded(dose: Size) -> Size { max(dose - dose / 64 - 500, 0) }
