@@ -48,7 +48,10 @@ pub fn Tenants.live(edit self, motions: [Motion; max_floors], storm: StormId, ti
   claim @notices == old @notices + notices_from(old @floors, motions, storm, tick, @floors.size)
 
   for level in 0..@floors.size {
+    // So far, only the floors below this one have paid.
     invariant @rent_paid == old @rent_paid + rent_from(old @floors, motions, storm, tick, level)
+
+    // Only they have given notice, too.
     invariant @notices == old @notices + notices_from(old @floors, motions, storm, tick, level)
 
     outcome = @floors[level].after(motions[level], storm, tick)
