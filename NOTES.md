@@ -1,9 +1,8 @@
 # Notes
 
 ## Open questions
-- Is it too late to let a floor whose wait ends in time, but whose queasiness couldn't wear off by
-  the season's end even if it never moved again? Here it is, since no brace can save it. That's
-  common in a badly tuned tower's last days. It could go on saying "Too shaky to let" instead.
+- Does the first storm's worst motion include the calm before it? Here it does, since that storm
+  answers for the opening calm. So its line starts at a few percent, where the others start at 0%.
 
 ## Rules that must always hold
 1. My tower and the ghost always get the same gusts, and only the pendulum sets them apart.
@@ -15,7 +14,11 @@
 7. Building never jolts the tower: without gusts, nothing that I buy upsets a tenant.
 8. No single `q` loses a season that's still being played, whatever the terminal's size.
 9. A floor that counts down to its letting has tenants by the season's end, so long as it stays
-   steady. One that says "Too late to let" never gets any.
+   steady. One that says "Too late to let" never gets any, unless I go back.
+10. Going back leaves no trace in either tower. I meet the same gusts, and the season runs exactly
+    as if I'd made only the moves that I kept. No coin, rent or notice survives the days undone.
+11. The log's notices add up to each tower's total, and looking at it changes nothing.
+12. Only `b` and then `y` takes me back, three times a season at most.
 
 ## Other rules
 - A game is one season, and is won by ending it with 16 occupied floors.
@@ -30,7 +33,8 @@
   without paying if the month ends without a steady moment.
 - A new floor stands empty for 7 days and an abandoned one for 40, and then until it feels steady.
 - An empty floor says "Too late to let" from the moment that it couldn't be let before the season
-  ends, however still it stayed. So does every floor that's empty when the season is over.
+  ends, however still it stayed, even if it's only its queasiness that can't wear off in time. So
+  does every floor that's empty when the season is over.
 - The player starts with five floors and 30 coins. The sixth floor costs 40, and each after it costs
   4 more. A story takes three braces, at 5, 8 and 11 coins. Nothing can be sold back.
 - From the start of May 22, a new floor couldn't be let in time, so none is sold. The refusal says
@@ -48,3 +52,23 @@
 - `q` asks first, and the question stays open through a resize. It takes the place of any open page.
   In a small terminal it replaces the message about the size, and only `y`, `n` and Esc answer it.
 - Once the season is over, `q` quits at once from the summary, and always in a small terminal.
+- `l`, in play or on the summary, opens the storm log, which closes like the notices. Each storm
+  that has arrived has a line, oldest first. `↑` and `↓` start on the latest and stop at the ends.
+- A line gives my floors, cable and brake as the clock reached the storm's arrival, before any key
+  that I pressed then, and each tower's notices that name the storm, whenever they were given. It's
+  bold and red if any of mine do.
+- A storm's worst motion is the highest reading on any floor, occupied or not, while it answers for
+  the motion, in percent of the limit, rounded down. A peak that lingers from earlier doesn't count.
+- In the log, `b` asks before going back. `y` spends a chance, and `n` or Esc returns to the same
+  line. With no chances left `b` only says so, until the log is closed, even if the log is empty.
+  Otherwise it does nothing in an empty log.
+- Going back restores the game and its log as they were when the clock last reached five days before
+  that storm's arrival, before any key that I pressed then. It works after the season's end too.
+- After going back, the game is paused, with no page open and fast forward off, and the news gives
+  the date and the chances left. The picked story stays, or becomes the top one if it's gone.
+- A storm whose line disappears remembers my worst motion from it, in place of any older figure, and
+  shows that as "Last try" once it arrives again.
+- Going back doesn't affect winning, but the summary counts the chances used, if any. A replay or
+  the next season starts with three chances, an empty log and no last tries.
+- `q` treats the log and its question like the notices. In a small terminal they wait, and nothing
+  answers the question.
