@@ -5,7 +5,7 @@ import ./pendulum { Adjustment, Pendulum }
 import ./sway { Motion, Sway }
 import ./tenants { Tenants }
 import ./tower { Level, Tower, max_braces, max_floors }
-import ./weather { Weather }
+import ./weather { Weather, storm_count }
 
 const starting_coins = 30
 
@@ -21,7 +21,15 @@ pub type Refusal =
 
 pub type Quote = costs(Int) | refused(Refusal)
 
-pub data Building { sway: Sway = Sway.new(), tenants: Tenants = Tenants.new() }
+pub data Building {
+  sway: Sway = Sway.new(),
+  tenants: Tenants = Tenants.new(),
+  // For each storm, the highest reading on any floor while it answered for the motion.
+  worst_motions: [Motion; storm_count] = [0; storm_count],
+}
+
+// What the player had as the clock reached a storm's arrival.
+pub data Arrival { floors: Size, pendulum: Pendulum }
 
 // The two buildings share one `tower`, so the ghost has every floor and brace that the real one
 // has.
@@ -32,6 +40,8 @@ pub type Game {
   pub readonly real: Building = Building {},
   pub readonly ghost: Building = Building {},
   pub readonly coins: Int = starting_coins,
+  // One for each storm that has arrived, in order.
+  pub readonly arrivals: List<Arrival> = [],
   ticks_played: Size = 0,
 }
   claim @coins >= 0
@@ -133,6 +143,9 @@ pub fn Game.tick(edit self) {
   @coins += @real.tenants.rent_paid - rent_before
   @tower.settle()
   @ticks_played += 1
+  if @weather.storms.get(@arrivals.size) is some(next) and next.start == @ticks_played {
+    @arrivals.push(Arrival { floors: @tower.height(), pendulum: @pendulum })
+  }
 }
 
 fn Building.after(
@@ -158,9 +171,12 @@ fn Building.after(
   claim identical(result.sway, @sway.blown(built, weight, season.wind(tick)))
   claim result.tenants == @tenants.lived(result.sway.motions, season.storm_responsible(tick), tick)
 
+  responsible = season.storm_responsible(tick)
   var next = self
   next.sway.blow(built, weight, season.wind(tick))
-  next.tenants.live(next.sway.motions, season.storm_responsible(tick), tick)
+  next.tenants.live(next.sway.motions, responsible, tick)
+  next.worst_motions[responsible] =
+    max(next.worst_motions[responsible], next.sway.highest_reading(built))
   next
 }
 

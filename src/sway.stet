@@ -33,6 +33,13 @@ pub fn Sway.new() -> Sway { Sway {} }
 
 pub fn Sway.roof_offset(self) -> F64 { @offsets[max_floors - 1] }
 
+// The most that any floor moved in the last tick.
+pub fn Sway.highest_reading(self, built: Tower) -> Motion {
+  var highest: Motion = 0
+  for level in 0..built.height() { highest = max(highest, @motions[level]) }
+  highest
+}
+
 // Moves the tower through one tick of a wind that's given in m/s.
 pub fn Sway.blow(edit self, built: Tower, weight: Pendulum?, wind: F64) {
   // Everything moves by a tick's steps in this one wind, and by nothing else.
