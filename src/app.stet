@@ -2,6 +2,7 @@
 import ./calendar { ticks_per_day }
 import ./game { Game, Refusal, Work }
 import ./tower { Level }
+import ./weather { StormId }
 import ./words
 
 const news_ticks = 5 * ticks_per_day
@@ -10,7 +11,7 @@ const fast_forward_ticks = 4
 pub data News { text: Text, is_bad: Bool, until: Int, refusal: Refusal? = none }
 
 // The clock stops while a page is open.
-pub type Page = help | notices | confirm_quit | summary
+pub type Page = help | notices | log(picked: StormId) | confirm_quit | summary
 
 pub data App {
   seed: u32,
@@ -31,6 +32,8 @@ pub fn App.same_season(self) -> App { App { ..App.new(@seed), page: none } }
 pub fn App.close_page(edit self) {
   @page = if @game.is_over() { :summary } else { none }
 }
+
+pub fn App.open_log(edit self) { @page = :log(max(@game.arrivals.size - 1, 0)) }
 
 // Moves the game on by one beat of the screen's timer.
 pub fn App.advance(edit self) {

@@ -64,7 +64,7 @@ fn forecast(season: Game) {
 
 fn tuner(season: Game, chart_rows: Size) {
   (rhythm, weight) = (season.tower.rhythm(), season.pendulum)
-  spread("Length {weight.meters().to_fixed(2)} m", "Brake {weight.brake}/{max_brake}")
+  spread("Length {words.cable(weight)}", "Brake {weight.brake}/{max_brake}")
   spread("Swing  {words.seconds(weight.period())}", "Tower {words.seconds(rhythm.period)}")
   ui.canvas(height: :fixed(chart_rows), (edit frame) => {
     draw_chart(edit frame, tuning.curve(rhythm, weight, width), tuning.curve(rhythm, none, width))
@@ -123,8 +123,8 @@ fn floor_report(season: Game, level: Level) {
   )
   ghost_felt = season.ghost.tenants.floors[level].recorder.felt
   spread(
-    "Motion {home.recorder.felt * 100 / comfort_limit}% of limit",
-    "Ghost {ghost_felt * 100 / comfort_limit}%",
+    "Motion {words.percent(home.recorder.felt)} of limit",
+    "Ghost {words.percent(ghost_felt)}",
     Style { color: if home.recorder.felt > comfort_limit { :red } else { :usual } },
   )
 }

@@ -3,7 +3,9 @@ import extra/term_ui as ui
 import extra/tui { Style }
 import ./app { App, Page }
 import ./game { Building, Game }
+import ./storm_log
 import ./tower { max_floors }
+import ./weather { StormId }
 import ./words
 
 const prompt = Style { color: :cyan, bold: true }
@@ -25,12 +27,14 @@ const instructions = """
   ↑ ↓  pick a story            - +  loosen or tighten its brake
   s    stiffen that story      n    read the tenants' notices
   f    fast forward            space  pause (you can still work)
+  l    read the storm log
   """
 
 pub fn show(edit app: App, page: Page) {
   match page {
     :help => help(edit app)
     :notices => notices(edit app)
+    :log(picked) => log(edit app, picked)
     :confirm_quit => confirm_quit(edit app)
     :summary => summary(edit app)
   }
@@ -73,6 +77,16 @@ fn notices(edit app: App) {
   })
 }
 
+fn log(edit app: App, picked: StormId) {
+  box("Storm log", 80, "↑↓ pick a storm   Enter close", () => {
+    storm_log.show(app.game, picked)
+
+    if ui.is_pressed(:up) and picked > 0 { app.page = :log(picked - 1) }
+    if ui.is_pressed(:down) and picked + 1 < app.game.arrivals.size { app.page = :log(picked + 1) }
+    handle_leaving(edit app)
+  })
+}
+
 fn confirm_quit(edit app: App) {
   box("Quit?", 40, "y quit   n keep playing", () => {
     ui.label("This tower won't be saved.", align: :center)
@@ -92,7 +106,8 @@ fn handle_quit_answer(edit app: App) {
 }
 
 fn summary(edit app: App) {
-  box("Season {app.seed} is over", 60, "Enter next season   r replay   n notices   q quit", () => {
+  keys = "Enter next season   r replay   n notices   l log   q quit"
+  box("Season {app.seed} is over", 62, keys, () => {
     ui.text(verdict(app.game), style: Style { bold: true }, align: :center)
     ui.column(() => {
       ui.label("                Occupied      Notices    Rent paid", style: Style { dim: true })
@@ -103,6 +118,7 @@ fn summary(edit app: App) {
     if ui.is_pressed(:enter) { app = app.next_season() }
     if ui.is_pressed(:char('r')) { app = app.same_season() }
     if ui.is_pressed(:char('n')) { app.page = :notices }
+    if ui.is_pressed(:char('l')) { app.open_log() }
     if ui.is_pressed(:char('q')) { ui.quit() }
   })
 }

@@ -29,6 +29,10 @@ pub fn Tenants.new() -> Tenants {
 
 pub fn Tenants.occupied_floors(self) -> Size { @floors.count(home => home.is_occupied()) }
 
+pub fn Tenants.notices_naming(self, storm: StormId) -> Size {
+  @notices.count(notice => notice.storm == storm)
+}
+
 pub fn Tenants.add_floor(edit self) {
   require @floors.size < max_floors
 

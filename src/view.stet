@@ -18,6 +18,7 @@ const key_hints = [
   ("←→", "length"),
   ("-+", "brake"),
   ("space", "pause"),
+  ("l", "log"),
   ("?", "help"),
   ("q", "quit"),
 ]
@@ -67,6 +68,7 @@ fn handle_keys(edit app: App) {
   if is_typed(" ") { app.is_paused = not app.is_paused }
   if is_typed("f") { app.is_fast = not app.is_fast }
   if is_typed("n") { app.page = :notices }
+  if is_typed("l") { app.open_log() }
   if is_typed("?") { app.page = :help }
   if is_typed("q") { app.page = :confirm_quit }  // It's right next to a and s.
 }
@@ -97,7 +99,7 @@ fn key_line() {
   var runs = List<Run>()
   for (key, action) in key_hints {
     runs.push(Run { text: " {key}", style: Style { color: :cyan, bold: true } })
-    runs.push(Run { text: " {action} " })
+    runs.push(Run { text: " {action}" })
   }
 
   ui.styled_text(runs, wraps: false)

@@ -11,10 +11,12 @@ const left = "\x1b[D"
 // The game on a screen with no terminal behind it.
 type Screen { app: App = App.new(1), session: ui.Session = ui.Session.new((80, 24)) }
 
-fn Screen.text(edit self) -> Text {
+fn Screen.frame(edit self) -> tui.Frame {
   edit state = @app
-  @session.render((edit provider) => with ui.View = edit provider { show(edit state) }).text()
+  @session.render((edit provider) => with ui.View = edit provider { show(edit state) })
 }
+
+fn Screen.text(edit self) -> Text { @frame().text() }
 
 fn Screen.press(edit self, keys: Str) -> Text {
   @session.send_keys(keys)
@@ -115,7 +117,7 @@ test "once the season is over, q in a small terminal quits at once" {
   var screen = started()
   screen.skip_to(season_ticks)
   expect screen.text().contains("Season 1 is over")
-  _ = screen.press(each("", "n", "nq"))  // The summary, the notices, or the question over them.
+  _ = screen.press(each("", "n", "nq", "l", "lq"))  // The summary, a page, or the question.
   _ = screen.resize((79, 24))
   _ = screen.press("q")
   expect screen.session.has_quit()
@@ -161,7 +163,7 @@ test "the game opens with all of its instructions, and waits" {
 
 test "a page stops the clock and the building keys, until it's closed" {
   var screen = started()
-  _ = screen.press(each("?", "n", "q") + "s")
+  _ = screen.press(each("?", "n", "l", "q") + "s")
   _ = screen.wait(5)
   expect screen.app.game == App.new(1).game and not screen.session.has_quit()
   _ = screen.press("\x1b")
@@ -480,4 +482,98 @@ test "the news promises a rent day just while there's one to come" {
   }
 
   expect refused.size == 4  // Floors and braces were both refused, before May and in it.
+}
+
+// The open log's lines, with one space between their cells.
+fn Screen.log_lines(edit self) -> List<Text> {
+  expect @text().contains("Storm log")
+  rows = @text().lines().filter(line => line.starts_with("│") and line.contains("%"))
+  rows.map(row => row.replace("│", "").words().list().join(" "))
+}
+
+// The storms whose lines in the open log are drawn in this way.
+fn Screen.storms_drawn(edit self, has_style: fn(Style) -> Bool) -> List<Text> {
+  runs = @frame().runs().flat_map(row => row.filter(run => has_style(run.style)))
+  runs.filter(run => run.text.contains("%")).map(run => "{run.text.trim().cut(' ').0}")
+}
+
+fn Screen.picked(edit self) -> Text { @storms_drawn(style => style.reverse).join(", ") }
+
+const december_10 = 3 * ticks_per_month + 9 * ticks_per_day
+const april_10 = first_of_april + 9 * ticks_per_day
+
+// Season 5 at its summary, after six floors went up just before Igor.
+fn overbuilt() -> Screen {
+  var screen = paused_at(april_10)
+  _ = screen.press("a".repeat(7) + up.repeat(10))
+  screen.skip_to(season_ticks)
+  screen
+}
+
+test "the log is empty until the first storm arrives, and closes like the notices" {
+  arrival = Game.new(5).weather.storms[0].start
+  var screen = paused_at(each(0, arrival - 1))
+  expect screen.press("l" + up + down).contains("No storm has arrived yet.")
+  expect not screen.press(each("\r", "\x1b", " ")).contains("Storm log") and screen.app.is_paused
+  screen.skip_to(arrival)
+  expect not screen.press("l").contains("No storm") and screen.log_lines().size == 1
+}
+
+test "the summary opens a log of all ten storms" {
+  var screen = overbuilt()
+  expect screen.has_line("Your tower 4 7 381 ") and screen.has_line("Ghost tower 3 8 373 ")
+  _ = screen.press("l")
+  lines = screen.log_lines()
+  expect screen.has_line("Worst motion Notices")
+  expect screen.has_line("Storm Arrived Floors Cable Brake Mine Ghost Mine Ghost")
+  expect lines.size == 10
+  expect lines[0] == "Alf Sep 8 5 0.40 m 6 61% 131% 0 0"
+  expect lines[4] == "Enid Dec 26 5 0.40 m 6 88% 87% 0 0"
+  expect lines[8] == "Igor Apr 14 11 0.40 m 6 311% 354% 7 8"
+  expect lines[9] == "Juno May 10 11 0.40 m 6 174% 369% 0 0"
+  expect screen.storms_drawn(style => style.bold and style.color is :red) == ["Igor"]
+  expect screen.press("\r").contains("Season 5 is over")
+}
+
+test "the arrows pick a line of the log, from the latest, and stop at its ends" {
+  var screen = paused_at(december_10)
+  for (keys, storm) in [
+    ("l", "Dagmar"),
+    (down, "Dagmar"),
+    (up.repeat(9), "Alf"),
+    (down.repeat(3), "Dagmar"),
+    (up + "\rl", "Dagmar"),
+  ] {
+    _ = screen.press(keys)
+    expect screen.picked() == storm and screen.app.selected == 0
+  }
+}
+
+test "the help, the bottom line and the summary show all of their keys" {
+  var screen = Screen {}
+  expect screen.has_line("Build to 16 floors") and screen.has_line("l read the storm log")
+  expect screen.has_line("Press Enter to play")
+  expect screen.press("\r").lines()[23].trim()
+    == "a floor s stiffen ↑↓ story ←→ length -+ brake space pause l log ? help q quit"
+  screen.skip_to(season_ticks)
+  expect screen.has_line("Enter next season r replay n notices l log q quit")
+}
+
+test "the log's notices add up to each tower's total, and reading it changes nothing" (seed: u32) {
+  set_time_limit(120s)
+  var screen = Screen { app: App { ..App.new(seed), page: none } }
+  while not screen.app.game.is_over() {
+    _ = screen.press("aa")
+    screen.skip_to(screen.app.game.now() + 20 * ticks_per_day)
+    before = screen.app
+    _ = screen.press("l" + up)
+    for (column, building) in [(9, before.game.real), (10, before.game.ghost)] {
+      counts = screen.log_lines().filter_map(line => line.words().list()[column].to_int())
+      expect counts.sum() == building.tenants.notices.size
+    }
+
+    _ = screen.wait(2)
+    _ = screen.press("\r")
+    expect screen.app == before
+  }
 }

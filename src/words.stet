@@ -2,7 +2,9 @@
 import ./calendar
 import ./floor { Floor }
 import ./game { Game, Refusal }
-import ./pendulum { Adjustment }
+import ./pendulum { Adjustment, Pendulum }
+import ./recorder { comfort_limit }
+import ./sway { Motion }
 import ./tenants { Notice }
 import ./tower { max_floors }
 import ./weather { Weather }
@@ -14,6 +16,11 @@ pub fn days(ticks: Int) -> Text {
 }
 
 pub fn seconds(period: F64) -> Text { "{period.to_fixed(2)} s" }
+
+pub fn cable(weight: Pendulum) -> Text { "{weight.meters().to_fixed(2)} m" }
+
+// As a share of the limit, rounded down.
+pub fn percent(motion: Motion) -> Text { "{motion * 100 / comfort_limit}%" }
 
 pub fn notice(given: Notice, season: Weather) -> Text {
   reason = "Storm {season.storms[given.storm].name} made us seasick. We're leaving."

@@ -48,3 +48,5 @@ test "advice ends with the key that follows it" {
   )
   expect advice(adjustment).ends_with(key)
 }
+
+expect percent(9_999) == "99%" and percent(10_000) == "100%"
