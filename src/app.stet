@@ -1,5 +1,6 @@
 // The state of the interface around a game. It knows nothing of keys or the screen.
 import ./calendar { ticks_per_day }
+import ./chances { Chances }
 import ./game { Game, Refusal, Work }
 import ./tower { Level }
 import ./weather { StormId }
@@ -16,6 +17,7 @@ pub type Page = help | notices | log(picked: StormId) | confirm_quit | summary
 pub data App {
   seed: u32,
   game: Game,
+  chances: Chances = Chances.new(),
   selected: Level = 0,
   is_paused: Bool = false,
   is_fast: Bool = false,
@@ -39,7 +41,7 @@ pub fn App.open_log(edit self) { @page = :log(max(@game.arrivals.size - 1, 0)) }
 pub fn App.advance(edit self) {
   rent_before = @game.real.tenants.rent_paid
   notices_before = @game.real.tenants.notices.size
-  for _ in 0..(if @is_fast { fast_forward_ticks } else { 1 }) { @game.tick() }
+  for _ in 0..(if @is_fast { fast_forward_ticks } else { 1 }) { @chances.tick(edit @game) }
 
   if @game.is_over() { @page = :summary }
   if @news is some(shown) and @game.now() >= shown.until { @news = none }
