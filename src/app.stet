@@ -12,7 +12,13 @@ const fast_forward_ticks = 4
 pub data News { text: Text, is_bad: Bool, until: Int, refusal: Refusal? = none }
 
 // The clock stops while a page is open.
-pub type Page = help | notices | log(picked: StormId) | confirm_quit | summary
+pub type Page =
+  | help
+  | notices
+  | log(picked: StormId, was_refused: Bool)
+  | confirm_going_back(StormId)
+  | confirm_quit
+  | summary
 
 pub data App {
   seed: u32,
@@ -35,7 +41,26 @@ pub fn App.close_page(edit self) {
   @page = if @game.is_over() { :summary } else { none }
 }
 
-pub fn App.open_log(edit self) { @page = :log(max(@game.arrivals.size - 1, 0)) }
+pub fn App.open_log(edit self) {
+  @page = :log(max(@game.arrivals.size - 1, 0), was_refused: false)
+}
+
+pub fn App.ask_to_go_back(edit self, storm: StormId) {
+  if @chances.left() == 0 {
+    @page = :log(storm, was_refused: true)
+  } else if storm < @game.arrivals.size {
+    @page = :confirm_going_back(storm)
+  }
+}
+
+pub fn App.go_back(edit self, storm: StormId) {
+  @chances.go_back(edit @game, storm)
+  @selected = min(@selected, @game.tower.height() - 1)
+  @is_paused = true
+  @is_fast = false
+  @page = none
+  @announce("Back to {calendar.date(@game.now())}. {words.chances_left(@chances.left())}")
+}
 
 // Moves the game on by one beat of the screen's timer.
 pub fn App.advance(edit self) {

@@ -2,6 +2,8 @@
 import extra/term_ui as ui
 import extra/tui { Style }
 import ./app { App, Page }
+import ./calendar
+import ./chances
 import ./game { Building, Game }
 import ./storm_log
 import ./tower { max_floors }
@@ -34,7 +36,8 @@ pub fn show(edit app: App, page: Page) {
   match page {
     :help => help(edit app)
     :notices => notices(edit app)
-    :log(picked) => log(edit app, picked)
+    :log(picked, was_refused) => log(edit app, picked, was_refused)
+    :confirm_going_back(storm) => confirm_going_back(edit app, storm)
     :confirm_quit => confirm_quit(edit app)
     :summary => summary(edit app)
   }
@@ -77,13 +80,37 @@ fn notices(edit app: App) {
   })
 }
 
-fn log(edit app: App, picked: StormId) {
-  box("Storm log", 80, "↑↓ pick a storm   Enter close", () => {
+fn log(edit app: App, picked: StormId, was_refused: Bool) {
+  box("Storm log", 80, "↑↓ pick a storm   b go back   Enter close", () => {
     storm_log.show(app.game, picked)
+    if was_refused {
+      ui.label(words.chances_left(0), style: Style { color: :red, bold: true })
+    } else {
+      ui.label("Second chances left: {app.chances.left()}")
+    }
 
-    if ui.is_pressed(:up) and picked > 0 { app.page = :log(picked - 1) }
-    if ui.is_pressed(:down) and picked + 1 < app.game.arrivals.size { app.page = :log(picked + 1) }
+    if ui.is_pressed(:up) and picked > 0 { app.page = :log(picked - 1, was_refused) }
+    if ui.is_pressed(:down) and picked + 1 < app.game.arrivals.size {
+      app.page = :log(picked + 1, was_refused)
+    }
+
+    if ui.is_pressed(:char('b')) { app.ask_to_go_back(picked) }
     handle_leaving(edit app)
+  })
+}
+
+fn confirm_going_back(edit app: App, storm: StormId) {
+  date = calendar.date(chances.return_tick(app.game.weather, storm))
+  question = "Go back to {date}, five days before {app.game.weather.storms[storm].name}?"
+  box("Second chance", 52, "y go back   n return to the log", () => {
+    ui.label(question, align: :center)
+
+    if ui.is_pressed(:char('y')) { app.go_back(storm) }
+    if ui.is_pressed(:char('n')) or ui.is_pressed(:escape) {
+      app.page = :log(storm, was_refused: false)
+    }
+
+    if ui.is_pressed(:char('q')) { app.page = :confirm_quit }
   })
 }
 

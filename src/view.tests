@@ -117,7 +117,7 @@ test "once the season is over, q in a small terminal quits at once" {
   var screen = started()
   screen.skip_to(season_ticks)
   expect screen.text().contains("Season 1 is over")
-  _ = screen.press(each("", "n", "nq", "l", "lq"))  // The summary, a page, or the question.
+  _ = screen.press(each("", "n", "nq", "l", "lq", "lb"))  // The summary, or a page over it.
   _ = screen.resize((79, 24))
   _ = screen.press("q")
   expect screen.session.has_quit()
@@ -343,7 +343,7 @@ test "a refused key says why, and costs nothing" {
 
 type Columns = Int where 1 <= it <= 100
 type Rows = Int where 1 <= it <= 30
-type Key = quit | yes | no | escape | enter | help | build | pause
+type Key = quit | yes | no | escape | enter | help | build | pause | log | back
 type Input = press(Key) | resize(Columns, Rows) | restore_size | beat
 
 table bytes_for(key: Key) -> Str {
@@ -355,6 +355,17 @@ table bytes_for(key: Key) -> Str {
   :help   => "?"
   :build  => "a"
   :pause  => " "
+  :log    => "l"
+  :back   => "b"
+}
+
+fn Screen.receive(edit self, input: Input) {
+  _ = match input {
+    :press(key) => @press(bytes_for(key))
+    :resize(columns, rows) => @resize((columns, rows))
+    :restore_size => @resize((80, 24))
+    :beat => @wait(1)
+  }
 }
 
 test "at any size, only q and then y ends a season that's being played" (inputs: List<Input>) {
@@ -363,12 +374,7 @@ test "at any size, only q and then y ends a season that's being played" (inputs:
   _ = screen.text()
   for input in inputs.first_items(40) {
     (before, was_asking) = (screen.app.game, is_asking)
-    _ = match input {
-      :press(key) => screen.press(bytes_for(key))
-      :resize(columns, rows) => screen.resize((columns, rows))
-      :restore_size => screen.resize((80, 24))
-      :beat => screen.wait(1)
-    }
+    screen.receive(input)
 
     expect screen.session.has_quit() == (was_asking and input is :press(:yes))
     if screen.session.has_quit() { break }
@@ -575,5 +581,116 @@ test "the log's notices add up to each tower's total, and reading it changes not
     _ = screen.wait(2)
     _ = screen.press("\r")
     expect screen.app == before
+  }
+}
+
+test "b and y do nothing in an empty log" {
+  var screen = paused_at(0)
+  empty_log = screen.press("l")
+  expect empty_log.contains("Second chances left: 3")
+  expect screen.press("b") == empty_log and screen.press("y") == empty_log
+}
+
+test "b asks first, and n or Esc returns to the same line" {
+  var screen = overbuilt()
+  _ = screen.press("l" + up)
+  before = screen.app
+  expect screen.press("b").contains("Go back to Apr 9, five days before Igor?")
+  _ = screen.press(each("n", "\x1b"))
+  expect screen.picked() == "Igor" and screen.app == before
+}
+
+test "going back after the end puts the season in play again" {
+  var screen = overbuilt()
+  _ = screen.press("l" + up + "by")
+  expect screen.has_line("PAUSED Apr 9 5/5 occupied 310 coins") and screen.app.page is none
+  expect screen.has_line("Nobody has left.") and screen.has_line("Stiffen 5 (0/3)")
+  expect screen.news() == "Back to Apr 9. 2 second chances left."
+  expect screen.press("l").contains("Second chances left: 2") and screen.log_lines().size == 8
+  expect screen.press("\rq").contains("Quit?") and not screen.session.has_quit()
+}
+
+test "going back pauses, ends fast forward and keeps the picked story" {
+  var screen = paused_at(0)
+  _ = screen.press(" f" + up + up)
+  screen.skip_to(december_10)
+  storm = each(0..4)
+  _ = screen.press("l" + up.repeat(3 - storm) + "by")
+  _ = screen.wait(5)
+  expect screen.app.is_paused and not screen.app.is_fast and screen.app.selected == 2
+
+  // Fast forward takes four ticks at a time, and mustn't step over the moment.
+  expect screen.app.game == paused_at(screen.app.game.weather.storms[storm].start - 150).app.game
+}
+
+test "three chances can be spent, and each undoes the keys pressed after the last" {
+  var screen = paused_at(december_10)
+  expect screen.has_line("Dec 10 5/5 occupied 170 coins")
+  _ = screen.press("lby")
+  expect screen.has_line("Nov 23 5/5 occupied 135 coins")
+  _ = screen.press("as")
+  expect screen.has_line("Nov 23 5/6 occupied 90 coins")
+  screen.skip_to(december_10)
+  expect screen.press("l").contains("135 coins")
+  expect screen.log_lines()[3] == "Dagmar Nov 28 6 0.40 m 6 72% 145% 0 0"
+
+  _ = screen.press("by")
+  expect screen.has_line("Nov 23 5/5 occupied 135 coins") and screen.has_line("Stiffen 1 (0/3)")
+  expect screen.news() == "Back to Nov 23. 1 second chance left."
+  screen.skip_to(december_10)
+  expect screen.press("l").contains("170 coins")
+  expect screen.log_lines()[3] == "Dagmar Nov 28 5 0.40 m 6 65% 72% 0 0"
+
+  _ = screen.press(up.repeat(3) + "by")
+  expect screen.has_line("Sep 3 5/5 occupied 65 coins")
+  expect screen.news() == "Back to Sep 3. No second chances left."
+  expect screen.press("l").contains("Second chances left: 0") and screen.log_lines().is_empty()
+  expect screen.press("b").contains("│ No second chances left.")
+  _ = screen.press("\r")
+  screen.skip_to(december_10)
+  expect not screen.press("l").contains("No second chances left.")
+  refusal = screen.press("b")
+  expect refusal.contains("No second chances left.") and screen.press("y") == refusal
+}
+
+test "the question waits in a small terminal, and q replaces it" {
+  var screen = paused_at(december_10)
+  _ = screen.press(" lb")
+  _ = screen.wait(5)
+  _ = screen.resize((79, 24))
+  expect screen.press(each("y", "n", "\x1b")).trim() == size_message
+  expect screen.resize((80, 24)).contains("Go back to Nov 23, five days before Dagmar?")
+  expect screen.press("q").contains("Quit?") and not screen.text().contains("Go back")
+  _ = screen.press("n")
+  expect screen.app.page is none and screen.app.game.now() == december_10
+  expect screen.has_line("Dec 10 5/5 occupied 170 coins")
+  expect screen.press("l").contains("Second chances left: 3")
+}
+
+// Random keys would seldom go back, so they're mixed into five tries that would.
+test "only b and then y goes back, three times at most" (strays: List<(u8, Input)>) {
+  set_time_limit(120s)
+  var inputs = List<Input>()
+  for _ in 0..5 {
+    inputs.extend([:restore_size, :press(:log), :press(:back), :press(:yes)])
+  }
+
+  for (at, stray) in strays.first_items(20) { inputs.insert(at % inputs.size, stray) }
+
+  var screen = paused_at(0), is_asking = false, returns = 0
+  for input in inputs {
+    if screen.app.page is none { screen.skip_to(10 * ticks_per_day) }  // Alf has arrived.
+    (shown, before) = (screen.text(), screen.app.game.now())
+    has_room = shown.contains("Pendulum in the Penthouse")
+    screen.receive(input)
+    if screen.session.has_quit() { break }
+
+    went_back = screen.app.game.now() < before
+    expect went_back == (is_asking and has_room and input is :press(:yes))
+    if went_back { returns += 1 }
+    if input is :press(:back) and shown.contains("Storm log") { is_asking = returns < 3 }
+    if input is :press(:quit) or (has_room and input is :press(:yes | :no | :escape)) {
+      is_asking = false
+    }
   }
 }

@@ -22,6 +22,11 @@ pub fn cable(weight: Pendulum) -> Text { "{weight.meters().to_fixed(2)} m" }
 // As a share of the limit, rounded down.
 pub fn percent(motion: Motion) -> Text { "{motion * 100 / comfort_limit}%" }
 
+pub fn chances_left(count: Int) -> Text {
+  if count == 0 { return "No second chances left." }
+  "{count.with_noun("second chance", "second chances")} left."
+}
+
 pub fn notice(given: Notice, season: Weather) -> Text {
   reason = "Storm {season.storms[given.storm].name} made us seasick. We're leaving."
   "{calendar.date(given.tick)}, floor {given.level + 1}: \"{reason}\""
