@@ -29,7 +29,8 @@ const instructions = """
   ↑ ↓  pick a story            - +  loosen or tighten its brake
   s    stiffen that story      n    read the tenants' notices
   f    fast forward            space  pause (you can still work)
-  l    read the storm log
+  l    read the storm log. There, b takes you back to five days before a
+       storm, to try again. You have three second chances a season.
   """
 
 pub fn show(edit app: App, page: Page) {
@@ -82,7 +83,7 @@ fn notices(edit app: App) {
 
 fn log(edit app: App, picked: StormId, was_refused: Bool) {
   box("Storm log", 80, "↑↓ pick a storm   b go back   Enter close", () => {
-    storm_log.show(app.game, picked)
+    storm_log.show(app.game, app.chances.last_tries, picked)
     if was_refused {
       ui.label(words.chances_left(0), style: Style { color: :red, bold: true })
     } else {
@@ -141,6 +142,10 @@ fn summary(edit app: App) {
       score_line("Your tower", app.game.real)
       score_line("Ghost tower", app.game.ghost)
     })
+
+    if app.chances.used > 0 {
+      ui.label("Second chances used: {app.chances.used} of {chances.per_season}")
+    }
 
     if ui.is_pressed(:enter) { app = app.next_season() }
     if ui.is_pressed(:char('r')) { app = app.same_season() }

@@ -528,10 +528,11 @@ test "the log is empty until the first storm arrives, and closes like the notice
 test "the summary opens a log of all ten storms" {
   var screen = overbuilt()
   expect screen.has_line("Your tower 4 7 381 ") and screen.has_line("Ghost tower 3 8 373 ")
+  expect not screen.has_line("chances used")
   _ = screen.press("l")
   lines = screen.log_lines()
   expect screen.has_line("Worst motion Notices")
-  expect screen.has_line("Storm Arrived Floors Cable Brake Mine Ghost Mine Ghost")
+  expect screen.has_line("Storm Arrived Floors Cable Brake Mine Ghost Mine Ghost Last try")
   expect lines.size == 10
   expect lines[0] == "Alf Sep 8 5 0.40 m 6 61% 131% 0 0"
   expect lines[4] == "Enid Dec 26 5 0.40 m 6 88% 87% 0 0"
@@ -558,7 +559,8 @@ test "the arrows pick a line of the log, from the latest, and stop at its ends" 
 test "the help, the bottom line and the summary show all of their keys" {
   var screen = Screen {}
   expect screen.has_line("Build to 16 floors") and screen.has_line("l read the storm log")
-  expect screen.has_line("Press Enter to play")
+  expect screen.has_line("three second chances") and screen.has_line("Press Enter to play")
+  expect screen.has_line("Sep 1 5/5 occupied") and screen.has_line("? help q quit")
   expect screen.press("\r").lines()[23].trim()
     == "a floor s stiffen ↑↓ story ←→ length -+ brake space pause l log ? help q quit"
   screen.skip_to(season_ticks)
@@ -632,14 +634,14 @@ test "three chances can be spent, and each undoes the keys pressed after the las
   expect screen.has_line("Nov 23 5/6 occupied 90 coins")
   screen.skip_to(december_10)
   expect screen.press("l").contains("135 coins")
-  expect screen.log_lines()[3] == "Dagmar Nov 28 6 0.40 m 6 72% 145% 0 0"
+  expect screen.log_lines()[3] == "Dagmar Nov 28 6 0.40 m 6 72% 145% 0 0 65%"
 
   _ = screen.press("by")
   expect screen.has_line("Nov 23 5/5 occupied 135 coins") and screen.has_line("Stiffen 1 (0/3)")
   expect screen.news() == "Back to Nov 23. 1 second chance left."
   screen.skip_to(december_10)
   expect screen.press("l").contains("170 coins")
-  expect screen.log_lines()[3] == "Dagmar Nov 28 5 0.40 m 6 65% 72% 0 0"
+  expect screen.log_lines()[3] == "Dagmar Nov 28 5 0.40 m 6 65% 72% 0 0 72%"
 
   _ = screen.press(up.repeat(3) + "by")
   expect screen.has_line("Sep 3 5/5 occupied 65 coins")
@@ -649,6 +651,7 @@ test "three chances can be spent, and each undoes the keys pressed after the las
   _ = screen.press("\r")
   screen.skip_to(december_10)
   expect not screen.press("l").contains("No second chances left.")
+  expect screen.log_lines().map(line => line.last_bytes(4)).join("") == " 61% 66% 54% 65%"
   refusal = screen.press("b")
   expect refusal.contains("No second chances left.") and screen.press("y") == refusal
 }
@@ -693,4 +696,45 @@ test "only b and then y goes back, three times at most" (strays: List<(u8, Input
       is_asking = false
     }
   }
+}
+
+// Goes back from the summary to before Igor, presses these keys on April 10, and plays to the end.
+fn Screen.retry_igor(edit self, keys: Str) {
+  _ = @press("l" + up + "by")
+  @skip_to(april_10)
+  _ = @press(keys)
+  @skip_to(season_ticks)
+}
+
+test "the same moves give the same season again, and a longer cable saves it" {
+  var screen = overbuilt()
+  _ = screen.press("l")
+  first = screen.log_lines()
+  _ = screen.press("\r")
+
+  screen.retry_igor("a".repeat(7))
+  expect screen.has_line("Your tower 4 7 381 ") and screen.has_line("Ghost tower 3 8 373 ")
+  expect screen.has_line("Second chances used: 1 of 3")
+  _ = screen.press("l")
+  expect screen.log_lines() == first[..8] + ["{first[8]} 311%", "{first[9]} 174%"]
+  _ = screen.press("\r")
+
+  screen.retry_igor("a".repeat(7) + right.repeat(40))
+  expect screen.has_line("Your tower 11 0 465 ") and screen.has_line("Ghost tower 3 8 373 ")
+  expect screen.has_line("Second chances used: 2 of 3")
+  _ = screen.press("l")
+  expect screen.log_lines()[8] == "Igor Apr 14 11 1.50 m 6 175% 354% 0 8 311%"
+  expect screen.log_lines()[9] == "Juno May 10 11 1.50 m 6 203% 369% 0 0 174%"
+  expect screen.storms_drawn(style => style.bold or style.color is :red).is_empty()
+}
+
+test "a replay or the next season has three chances, an empty log and no last tries" {
+  var screen = overbuilt()
+  screen.retry_igor("")
+  expect screen.press(each("r", "\r") + "l").contains("No storm has arrived yet.")
+  expect screen.has_line("Second chances left: 3")
+  screen.skip_to(season_ticks)
+  expect screen.has_line("is over") and not screen.has_line("chances used")
+  _ = screen.press("l")
+  expect screen.log_lines().count(line => not line.ends_with("%")) == 10
 }

@@ -33,6 +33,10 @@ fn main() {
   wait_for(terminal, edit screen, "65 coins")
   terminal.add("a".bytes)
   wait_for(terminal, edit screen, "Floor 6 is up")
+  terminal.add("f".bytes)
+  wait_for(terminal, edit screen, "days to go")
+  terminal.add("lby".bytes)
+  wait_for(terminal, edit screen, "2 second chances left.")
   terminal.add("qy".bytes)
 
   // Read to the end, since it can't end while the terminal's buffer is full.
