@@ -47,12 +47,26 @@ pub type Game {
   claim @coins >= 0
   claim @real.tenants.floors.size == @tower.height()
   claim @ghost.tenants.floors.size == @tower.height()
+  // The log has a line for just the storms that have arrived.
+  claim @arrivals.size <= 10
+  claim every id, storm in @weather.storms {
+    (id < @arrivals.size) == (storm.start <= @ticks_played)
+  }
+  // No storm is blamed before it arrives, except that the first answers for the opening calm.
+  claim @real.tenants.blame_only_first(max(@arrivals.size, 1))
+  claim @ghost.tenants.blame_only_first(max(@arrivals.size, 1))
   // No move changes a gust, and only a tick moves the clock or either tower.
   claim every pub method { identical(@weather, old @weather) }
   claim every pub method except [tick] {
     @ticks_played == old @ticks_played
       and identical(@real.sway, old @real.sway)
       and identical(@ghost.sway, old @ghost.sway)
+  }
+  // Nor does any move change the log.
+  claim every pub method except [tick] {
+    @arrivals == old @arrivals
+      and @real.worst_motions == old @real.worst_motions
+      and @ghost.worst_motions == old @ghost.worst_motions
   }
 
 pub fn Game.new(seed: Int) -> Game {
@@ -120,6 +134,15 @@ pub proof fn steady_floor_stays_in_time(game: Game, later: Game, home: Floor, mo
   }
 }
 
+// From the first storm's arrival, the log's lines count each of a tower's notices once.
+pub proof fn logged_notices_add_up(game: Game) {
+  require game.arrivals.size > 0
+
+  claim game.real.tenants.notices_naming_first(game.arrivals.size) == game.real.tenants.notices.size
+  claim game.ghost.tenants.notices_naming_first(game.arrivals.size)
+    == game.ghost.tenants.notices.size
+}
+
 pub fn Game.tick(edit self) {
   // Both towers get the season's wind for this tick, and differ only in the pendulum.
   claim if not (old self).is_over() {
@@ -135,6 +158,10 @@ pub fn Game.tick(edit self) {
   claim if not (old self).is_over() { @tower == (old @tower).settled() }
   claim @tower.braces == old @tower.braces and @pendulum == old @pendulum
   claim if (old self).is_over() { identical(self, old self) }
+
+  // A storm's line has the floors and the pendulum of the moment that it arrived, and keeps them.
+  claim @arrivals == old @arrivals
+    or @arrivals == old @arrivals + [Arrival { floors: @tower.height(), pendulum: @pendulum }]
 
   if @is_over() { return }
   rent_before = @real.tenants.rent_paid
@@ -170,6 +197,15 @@ fn Building.after(
   // Nothing else moves the tower, or adds to its rent or its notices.
   claim identical(result.sway, @sway.blown(built, weight, season.wind(tick)))
   claim result.tenants == @tenants.lived(result.sway.motions, season.storm_responsible(tick), tick)
+
+  // The answering storm's worst motion rises to this tick's highest reading, and no other changes.
+  claim every id, worst in result.worst_motions {
+    if id == season.storm_responsible(tick) {
+      worst == max(@worst_motions[id], result.sway.highest_reading(built))
+    } else {
+      worst == @worst_motions[id]
+    }
+  }
 
   responsible = season.storm_responsible(tick)
   var next = self

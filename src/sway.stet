@@ -35,9 +35,10 @@ pub fn Sway.roof_offset(self) -> F64 { @offsets[max_floors - 1] }
 
 // The most that any floor moved in the last tick.
 pub fn Sway.highest_reading(self, built: Tower) -> Motion {
-  var highest: Motion = 0
-  for level in 0..built.height() { highest = max(highest, @motions[level]) }
-  highest
+  claim every level in 0..built.height() { @motions[level] <= result }
+  claim any level in 0..built.height() { @motions[level] == result }
+
+  @motions[..built.height()].max() else panic("a tower has at least one floor")
 }
 
 // Moves the tower through one tick of a wind that's given in m/s.

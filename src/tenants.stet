@@ -3,7 +3,7 @@ import ./calendar { Tick }
 import ./floor { Floor }
 import ./sway { Motion }
 import ./tower { max_floors, starting_floors }
-import ./weather { StormId }
+import ./weather { StormId, storm_count }
 
 const first_floor_rent = 5
 
@@ -77,6 +77,21 @@ pub spec fn Tenants.is_extension_of(self, earlier: Tenants, added: [Floor]) -> B
   @floors == earlier.floors + added
     and @rent_paid == earlier.rent_paid
     and @notices == earlier.notices
+}
+
+// No notice, and no floor's queasiness, is put down to any but the first `count` storms.
+pub spec fn Tenants.blame_only_first(self, count: Int) -> Bool {
+  (every notice in @notices { notice.storm < count }) and every home in @floors {
+    every id, dose in home.recorder.doses { id < count or dose == 0 }
+  }
+}
+
+// The total of the first `count` storms' lines in the log.
+pub spec fn Tenants.notices_naming_first(self, count: Int) -> Int {
+  claim if count <= storm_count { result == @notices.count(notice => notice.storm < count) }
+
+  if not (0 < count <= storm_count) { return 0 }
+  @notices_naming_first(count - 1) + @notices_naming(count - 1)
 }
 
 // What the lowest `count` floors pay in a tick.
