@@ -175,6 +175,13 @@ pub fn Game.tick(edit self) {
   }
 }
 
+// `tick` in a form that a claim can call.
+pub fn Game.ticked(self) -> Game {
+  var next = self
+  next.tick()
+  next
+}
+
 fn Building.after(
   take self,
   built: Tower,

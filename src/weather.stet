@@ -88,8 +88,10 @@ pub fn Storm.fury(self, tick: Int) -> F64 {
   min(1.0, 1.5 * (pi * F64(tick - @start) / F64(@end - @start)).sin())
 }
 
+// It arrives in the slot's first three days, and is over by its end.
 spec fn Storm.is_in_slot(self, id: Int) -> Bool {
   opening_calm + id * slot_ticks <= @start < @end <= opening_calm + (id + 1) * slot_ticks
+    and @start < opening_calm + id * slot_ticks + 3 * ticks_per_day
 }
 
 fn draw_storm(edit rng: random.Rng, id: StormId) -> Storm {
