@@ -19,6 +19,7 @@ It needs a UTF-8 terminal of at least 80 by 24.
 | `←` `→` | Shorten or lengthen the pendulum |
 | `-` `+` | Loosen or tighten its brake |
 | Space, `f` | Pause, fast forward |
+| `l` | Read the storm log. There, `↑` `↓` pick a storm, and `b` goes back to before it |
 | `n`, `?`, `q` | Notices, help, quit |
 
 Steady tenants `^_^` pay rent, queasy ones `o_O` hold it back, and seasick ones `@~@` are about to
@@ -26,6 +27,10 @@ leave. Each floor slows the tower's rhythm and each brace quickens it, so retune
 the chart's two gold humps low and level. A tall tower also needs two or three braces for each new
 floor, and they do most near the ground. A brace takes five days to reach its full strength. A floor
 takes a week to let, so the last day to buy one is May 21.
+
+The storm log shows what you had when each storm arrived, how hard it shook each tower, and how many
+tenants it drove out. Three times a season, even after the end, you can go back to five days before
+one of those storms. Everything since is undone, and the log shows how your last try compares.
 
 ## What's proved
 The proofs are about the game's state, and stop short of the screen and the keys. They hold for each
@@ -58,6 +63,15 @@ tick that finishes: buying and retuning are proved never to crash, but a tick is
   and never when their wait would outlast the season. Braces are sold to the end.
 - **Retuning** is free and immediate, and changes nothing but the one setting. The cable stays
   between 0.1 and 5 m. Nothing is proved about how tenants feel a sudden, large change.
+- **The storm log** records just the storms that have arrived, each with the floors and the pendulum
+  of that moment, and no move changes it. In each tick, the worst motion of the storm that answers
+  for it rises to the highest reading on any floor, and no other storm's changes. From the first
+  arrival, the notices that name those storms add up to each tower's total.
+- **Going back** replaces the whole game with the one that was saved as the clock reached five days
+  before the storm, and drops every later save. The season is then in play, with the same weather.
+  Each return spends one of three chances. Just the storms that leave the log get a new last try,
+  which is the player's worst motion in them. This relies on every tick being played through
+  `Chances.tick`, and it's only tested that the interface does so, and that a return doesn't crash.
 - **Winning** takes the whole season, and tenants on all 16 of the player's own floors.
 
 ## What's only tested
@@ -80,5 +94,9 @@ tick that finishes: buying and retuning are proved never to crash, but a tick is
   motion leaves a floor better off than stillness would.
 - That the news promises no rent day in May.
 - That it takes `q` and then `y` to quit a season that's being played, at any terminal size.
+- That a season with returns ends exactly like one in which only the kept moves were made.
+- That only `b` and then `y` goes back, what the screen shows afterward, and that a new season has
+  three chances again.
+- That the log's page shows the recorded figures, and that reading it changes nothing.
 
 That a floor's motion stays a finite number is checked at run time.
