@@ -1,8 +1,11 @@
 # Notes
 
 ## Open questions
-- Does the first storm's worst motion include the calm before it? Here it does, since that storm
-  answers for the opening calm. So its line starts at a few percent, where the others start at 0%.
+- May `u` turn tenants out? It's meant to work for ten days, but a steady floor is let after seven,
+  and rules 2 and 3 say that tenants leave only because of motion, with a notice that names a storm.
+  Here those rules win: `u` is refused while the floor has tenants in either tower. So in calm
+  weather there are only seven days to take a floor back. To get all ten, either those rules need an
+  exception (and an answer on who keeps the rent), or a new floor has to stand empty for ten days.
 
 ## Rules that must always hold
 1. My tower and the ghost always get the same gusts, and only the pendulum sets them apart.
@@ -11,14 +14,17 @@
 4. Each occupied floor pays its rent once a month, in whole coins, and only while it feels steady.
 5. I pay just the price shown, never go into debt, and lose nothing when a purchase is refused.
 6. Tuning matters: a tuned pendulum calms the tower, and every floor or brace changes its rhythm.
-7. Building never jolts the tower: without gusts, nothing that I buy upsets a tenant.
+7. Building never jolts the tower: without gusts, nothing that I buy or take back upsets a tenant.
 8. No single `q` loses a season that's still being played, whatever the terminal's size.
 9. A floor that counts down to its letting has tenants by the season's end, so long as it stays
-   steady. One that says "Too late to let" never gets any, unless I go back.
+   steady and I keep it. One that says "Too late to let" never gets any, unless I go back.
 10. Going back leaves no trace in either tower. I meet the same gusts, and the season runs exactly
     as if I'd made only the moves that I kept. No coin, rent or notice survives the days undone.
 11. The log's notices add up to each tower's total, and looking at it changes nothing.
 12. Only `b` and then `y` takes me back, three times a season at most.
+13. Taking back a floor returns just what I paid for it and its braces, and only once.
+14. A floor that's bought and taken back in the same pause leaves the season exactly as if I'd never
+    bought it.
 
 ## Other rules
 - A game is one season, and is won by ending it with 16 occupied floors.
@@ -36,7 +42,18 @@
   ends, however still it stayed, even if it's only its queasiness that can't wear off in time. So
   does every floor that's empty when the season is over.
 - The player starts with five floors and 30 coins. The sixth floor costs 40, and each after it costs
-  4 more. A story takes three braces, at 5, 8 and 11 coins. Nothing can be sold back.
+  4 more. A story takes three braces, at 5, 8 and 11 coins.
+- `u` takes the top floor and its story's braces off both towers, if it was bought less than ten
+  days (300 ticks) ago. The first five floors never go, and nothing else can be sold back. It works
+  during a pause and from May 22, but not under a page or in a small terminal, and spends no chance.
+- The news is then "Floor 6 is taken back. You get 53 coins." If that story was picked, the new top
+  one is. With no such floor, it's "There's no new floor to take back." If the floor is new enough
+  but has tenants, the refusal says so, and says if they're only the ghost's.
+- A new floor whose tenants have already left can be taken back. Their rent and their notice stay.
+- A floor that's bought in place of one taken back starts afresh, with no braces or queasiness, 7
+  days to wait and ten to be taken back. But it pays no rent for a month that the old one paid for.
+- A floor that's taken back lets go of the one below gradually, over 5 days. The pendulum moves down
+  to the new roof, and swings on as it was.
 - From the start of May 22, a new floor couldn't be let in time, so none is sold. The refusal says
   so whatever the coins, unless the tower is topped out. Braces are sold to the end.
 - A player who's short of coins is reminded that rent is due on the 1st, but not from May 1 on, even
@@ -59,6 +76,7 @@
   bold and red if any of mine do.
 - A storm's worst motion is the highest reading on any floor, occupied or not, while it answers for
   the motion, in percent of the limit, rounded down. A peak that lingers from earlier doesn't count.
+  The first storm's includes the opening calm.
 - In the log, `b` asks before going back. `y` spends a chance, and `n` or Esc returns to the same
   line. With no chances left `b` only says so, until the log is closed, even if the log is empty.
   Otherwise it does nothing in an empty log.
