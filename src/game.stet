@@ -1,5 +1,5 @@
 // One season: two towers in the same weather, and the coins that build them.
-import ./calendar { Tick, season_ticks }
+import ./calendar { Tick, season_ticks, ticks_per_day }
 import ./floor { Floor }
 import ./pendulum { Adjustment, Pendulum }
 import ./sway { Motion, Sway }
@@ -8,6 +8,7 @@ import ./tower { Level, Tower, max_braces, max_floors }
 import ./weather { Weather, storm_count }
 
 const starting_coins = 30
+const ticks_to_take_back = 10 * ticks_per_day
 
 pub type Work = add_floor | stiffen(Level)
 
@@ -18,6 +19,9 @@ pub type Refusal =
   | no_such_story
   | fully_braced
   | short_by(Int)
+  | no_new_floor
+  | has_tenants(Level)
+  | has_ghost_tenants(Level)
 
 pub type Quote = costs(Int) | refused(Refusal)
 
@@ -42,6 +46,8 @@ pub type Game {
   pub readonly coins: Int = starting_coins,
   // One for each storm that has arrived, in order.
   pub readonly arrivals: List<Arrival> = [],
+  // When each floor above the first five was bought, from the lowest up.
+  bought_at: List<Tick> = [],
   ticks_played: Size = 0,
 }
   claim @coins >= 0
@@ -238,7 +244,7 @@ pub fn Game.quote(self, work: Work) -> Quote {
   // Work has a price whenever there's time and room for it. A floor's time runs out on May 22.
   claim (result is :costs(_))
     == (not @is_over() and match work {
-      :add_floor => @tower.height() < 16 and @now() < (8 * 28 + 21) * calendar.ticks_per_day
+      :add_floor => @tower.height() < 16 and @now() < (8 * 28 + 21) * ticks_per_day
       :stiffen(story) => story < @tower.height() and @tower.braces[story] < 3
     })
 
@@ -254,12 +260,16 @@ pub fn Game.quote(self, work: Work) -> Quote {
   match work {
     :add_floor if @tower.height() == max_floors => :refused(:topped_out)
     :add_floor if @is_too_late_to_let(Floor.just_built()) => :refused(:too_late_to_let)
-    :add_floor => :costs(20 + 4 * @tower.height())
+    :add_floor => :costs(floor_price(@tower.height()))
     :stiffen(level) if level >= @tower.height() => :refused(:no_such_story)
     :stiffen(level) if @tower.braces[level] == max_braces => :refused(:fully_braced)
-    :stiffen(level) => :costs(5 + 3 * @tower.braces[level])
+    :stiffen(level) => :costs(brace_price(@tower.braces[level]))
   }
 }
+
+fn floor_price(level: Level) -> Int { 20 + 4 * level }
+
+fn brace_price(braces_before: Size) -> Int { 5 + 3 * braces_before }
 
 pub fn Game.buy(edit self, work: Work) {
   claim never panics
@@ -310,7 +320,29 @@ pub fn Game.buy(edit self, work: Work) {
       @tower.add_floor()
       @real.tenants.add_floor()
       @ghost.tenants.add_floor()
+      @bought_at.push(@now())
     }
     :stiffen(level) => @tower.stiffen(level)
   }
+}
+
+// Takes the top floor and its braces off both towers, and returns the coins that it gives back.
+pub fn Game.take_back(edit self) -> Int {
+  if @is_over() { fail Refusal.season_over }
+  bought = @bought_at.last() else fail Refusal.no_new_floor
+  if @now() - bought >= ticks_to_take_back { fail Refusal.no_new_floor }
+
+  // A floor can be let before it's ten days old, and only its motion may drive tenants out.
+  top = @tower.height() - 1
+  if @real.tenants.floors[top].is_occupied() { fail Refusal.has_tenants(top) }
+  if @ghost.tenants.floors[top].is_occupied() { fail Refusal.has_ghost_tenants(top) }
+
+  var refund = floor_price(top)
+  for braces_before in 0..@tower.braces[top] { refund += brace_price(braces_before) }
+  @coins += refund
+  @tower.remove_floor()
+  @real.tenants.remove_floor()
+  @ghost.tenants.remove_floor()
+  _ = @bought_at.pop()
+  refund
 }

@@ -1,4 +1,4 @@
-import ./calendar { ticks_per_day, ticks_per_month }
+import ./calendar { ticks_per_month }
 import ./helpers { Height, after_stillness }
 import ./recorder { comfort_limit, unbearable }
 
@@ -318,4 +318,95 @@ test "a storm's worst motion is the highest reading while it answers" (
 
     expect game.real.worst_motions == real and game.ghost.worst_motions == ghost
   }
+}
+
+test "a floor returns what it and its braces cost, and only once" {
+  var game = Game { ..Game.new(1), coins: 10_000 }, paid = List<Int>()
+  braces = each(0..=3)
+  for level in 5..16 {
+    paid.push(game.spend_on(:add_floor))
+    for _ in 0..braces { paid[level - 5] += game.spend_on(:stiffen(level)) }
+    game.wait(1)
+  }
+
+  for price in reverse paid {
+    coins_before = game.coins
+    expect game.take_back() == price and game.coins == coins_before + price
+  }
+
+  expect game.take_back() fails :no_new_floor
+  expect game.tower == Tower.new() and game.coins == 10_000 + 35
+}
+
+// Season 5, with floors up to this height just bought on this day of it.
+fn built_on(day: Int, height: Height) -> Game {
+  var game = Game { ..Game.new(5), coins: 10_000 }
+  game.wait(day * ticks_per_day)
+  while game.tower.height() < height { game.buy(:add_floor) }
+  game
+}
+
+fn Game.expect_refusal(edit self, reason: Refusal) {
+  before = self
+  expect @take_back() fails (reason)
+  expect self == before
+}
+
+test "a floor that's too shaky to let can be taken back until it's ten days old" {
+  var game = built_on(8, 16)
+  game.wait(10 * ticks_per_day - 1)
+  var in_time = copy game
+  expect in_time.take_back() == 80
+  game.tick()
+  game.expect_refusal(:no_new_floor)
+}
+
+test "a floor can't be taken back once tenants have moved in" {
+  var game = built_on(1, 6)
+  game.wait(7 * ticks_per_day)
+  var in_time = copy game
+  expect in_time.take_back() == 40
+  game.tick()
+  game.expect_refusal(:has_tenants(5))
+}
+
+test "the ghost's tenants can't be turned out either" {
+  var game = built_on(1, 6)
+  game.wait(7 * ticks_per_day)
+  game.ghost = game.ticked().ghost  // Only the ghost's floor is let.
+  game.expect_refusal(:has_ghost_tenants(5))
+}
+
+test "a floor can be taken back until the season is over" {
+  var game = built_on(8 * 28 + 20, 6)
+  game.wait(7 * ticks_per_day)
+  expect calendar.date(game.now()) == "May 28"
+  var in_time = copy game
+  expect in_time.take_back() == 40
+  game.wait(ticks_per_day)
+  game.expect_refusal(:season_over)
+}
+
+test "a floor that's bought and taken back in one pause leaves no trace" (
+  earlier: List<Move>,
+  meanwhile: List<Move>,
+  days: u8,
+) {
+  set_time_limit(120s)
+  var plain = Game { ..Game.new(5), coins: 10_000 }
+  for _ in 0..Int(days) % 20 * ticks_per_day + 1 {
+    if plain.tower.height() < 15 { plain.make_move(earlier) }
+    plain.tick()
+  }
+
+  var slipped = copy plain
+  slipped.buy(:add_floor)
+  for _ in 0..each(0, 2) { slipped.buy(:stiffen(plain.tower.height())) }
+  for move in meanwhile.filter(move => move is :adjust(_) | :buy(:stiffen(_))) {
+    slipped.play(move)
+    plain.play(move)  // This refuses a brace for the new story.
+  }
+
+  _ = slipped.take_back()
+  expect slipped == plain
 }

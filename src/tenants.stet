@@ -39,6 +39,12 @@ pub fn Tenants.add_floor(edit self) {
   @floors.push(Floor.just_built())
 }
 
+pub fn Tenants.remove_floor(edit self) {
+  require @floors.last() is some(top) and not top.is_occupied()
+
+  _ = @floors.pop()
+}
+
 // Lives through one tick.
 pub fn Tenants.live(edit self, motions: [Motion; max_floors], storm: StormId, tick: Tick) {
   // What happens on a floor follows from its own motion alone.

@@ -51,6 +51,16 @@ pub fn Tower.add_floor(edit self) {
   @braces.push(0)
 }
 
+// Its story goes with it, and so do any braces there.
+pub fn Tower.remove_floor(edit self) {
+  require @height() > 1
+
+  top = @height() - 1
+  @new_floors.retain(work => work.level != top)
+  @new_braces.retain(work => work.level != top)
+  @braces.truncate(top)
+}
+
 pub fn Tower.stiffen(edit self, level: Level) {
   require level < @height(), @braces[level] < max_braces
 

@@ -41,6 +41,10 @@ pub fn refusal(reason: Refusal, now: calendar.Tick) -> Text {
     :fully_braced => "That story is as stiff as it gets. Pick another with ↑ and ↓."
     :short_by(amount) if calendar.is_last_month(now) => "You're {coins(amount)} short."
     :short_by(amount) => "You're {coins(amount)} short. Rent is due on the 1st."
+    :no_new_floor => "There's no new floor to take back."
+    :has_tenants(level) => "Floor {level + 1} has tenants, so it can't be taken back."
+    :has_ghost_tenants(level) =>
+      "Floor {level + 1} has tenants in the ghost tower, so it can't be taken back."
   }
 }
 
