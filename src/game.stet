@@ -61,12 +61,11 @@ pub type Game {
   // No storm is blamed before it arrives, except that the first answers for the opening calm.
   claim @real.tenants.blame_only_first(max(@arrivals.size, 1))
   claim @ghost.tenants.blame_only_first(max(@arrivals.size, 1))
-  // No move changes a gust, and only a tick moves the clock or either tower.
+  // No move changes a gust or the clock, and only taking back a floor touches either tower's sway.
   claim every pub method { identical(@weather, old @weather) }
-  claim every pub method except [tick] {
-    @ticks_played == old @ticks_played
-      and identical(@real.sway, old @real.sway)
-      and identical(@ghost.sway, old @ghost.sway)
+  claim every pub method except [tick] { @ticks_played == old @ticks_played }
+  claim every pub method except [tick, take_back] {
+    identical(@real.sway, old @real.sway) and identical(@ghost.sway, old @ghost.sway)
   }
   // Nor does any move change the log.
   claim every pub method except [tick] {
@@ -340,6 +339,13 @@ pub fn Game.take_back(edit self) -> Int {
   var refund = floor_price(top)
   for braces_before in 0..@tower.braces[top] { refund += brace_price(braces_before) }
   @coins += refund
+
+  // A floor that was bought at this very moment has never moved apart from the roof.
+  if bought < @now() {
+    @real.sway.remove_floor(@tower)
+    @ghost.sway.remove_floor(@tower)
+  }
+
   @tower.remove_floor()
   @real.tenants.remove_floor()
   @ghost.tenants.remove_floor()

@@ -2,7 +2,7 @@ import ./calendar { ticks_per_month }
 import ./helpers { Height, after_stillness }
 import ./recorder { comfort_limit, unbearable }
 
-type Move = buy(Work) | adjust(Adjustment)
+type Move = buy(Work) | take_back | adjust(Adjustment)
 
 fn Game.wait(edit self, ticks: Int) {
   for _ in 0..ticks { @tick() }
@@ -17,8 +17,15 @@ fn Game.make_move(edit self, moves: [Move]) {
 fn Game.play(edit self, move: Move) {
   match move {
     :buy(work) => @buy(work) catch _ {}
+    :take_back => _ = @take_back() catch _ {}
     :adjust(adjustment) => @adjust(adjustment)
   }
+}
+
+fn Game.can_take_back(self) -> Bool {
+  var tried = self
+  tried.play(:take_back)
+  tried != self
 }
 
 test "the first rent pays for a floor and two braces" {
@@ -202,6 +209,40 @@ test "without gusts, buying everything in one pause upsets nobody" {
   expect game.roughest_in(10 * ticks_per_day) <= comfort_limit
 }
 
+// Builds up to this height, waits, and then takes all of those floors back in one pause.
+fn Game.build_and_regret(edit self, height: Height, ticks: Int) {
+  kept = @tower.height()
+  while @tower.height() < height { @buy(:add_floor) }
+  @wait(ticks)
+  while @tower.height() > kept { _ = @take_back() }
+}
+
+test "without gusts, taking back a floor can hardly be felt, even if it's bought again" {
+  var game = leaning(each(5, 10, 15))
+  game.build_and_regret(game.tower.height() + 1, each(1, 75, 7 * ticks_per_day))
+  if each(false, true) { game.buy(:add_floor) }
+  expect game.roughest_in(10 * ticks_per_day) <= comfort_limit / 10
+}
+
+test "without gusts, taking back eleven floors in one pause upsets nobody" {
+  var game = leaning(5)
+  game.pendulum = Pendulum { length: each(10, 500) }
+  game.wait(ticks_per_month)
+  game.build_and_regret(16, each(40, 75, 110, 7 * ticks_per_day))
+  expect game.roughest_in(10 * ticks_per_day) <= comfort_limit
+}
+
+test "five days after floors are taken back, the tower leans as if they'd never been built" {
+  var game = leaning(5), left_alone = copy game
+  game.build_and_regret(8, 7 * ticks_per_day)
+  game.wait(5 * ticks_per_day)
+  left_alone.wait(12 * ticks_per_day)
+  expect game.tower == left_alone.tower
+  for (tried, plain) in [(game.real, left_alone.real), (game.ghost, left_alone.ghost)] {
+    expect (tried.sway.roof_offset() / plain.sway.roof_offset() - 1.0).abs() < 0.02
+  }
+}
+
 test "new work settles in five days, and is then as good as old" {
   work = each(Work.add_floor, :stiffen(2))
   var late = leaning(8), early = leaning(8, bought_first: [work])
@@ -226,6 +267,10 @@ test "two players who build alike have the same ghost, however they tune" (
       :buy(work) => {
         tuner.buy(work) catch _ {}
         builder.buy(work) catch _ {}
+      }
+      :take_back => if tuner.can_take_back() and builder.can_take_back() {
+        tuner.play(move)
+        builder.play(move)
       }
       :adjust(adjustment) => tuner.adjust(adjustment)
     }

@@ -1,7 +1,7 @@
 // How a tower moves in the wind, with or without a pendulum. Lengths are in meters.
 import ./calendar
 import ./pendulum { Pendulum, gravity }
-import ./tower { Level, Tower, max_floors }
+import ./tower { Level, Tower, max_floors, settling_ticks }
 
 // The stiffest tower shivers at about 80 radians a second, so these steps are well inside the
 // limit of 2 radians at which the method would blow up.
@@ -18,6 +18,9 @@ const exposure_per_level = 0.06
 // What a floor's motion recorder reads: its sideways acceleration, in millionths of gravity.
 pub type Motion = Size
 
+// The pull that a story had on the floor under it, at the moment that it was taken back.
+data Leftover { level: Level, pull: F64, ticks_left: Size = settling_ticks }
+
 // Levels that haven't been built move with the roof, so a new floor joins in without a jolt.
 pub type Sway {
   pub readonly offsets: [F64; max_floors] = [0.0; max_floors],
@@ -27,6 +30,7 @@ pub type Sway {
   pub readonly weight_offset: F64 = 0.0,
   weight_speed: F64 = 0.0,
   cable: F64 = 0.0,  // its length during the last tick
+  leftovers: List<Leftover> = [],
 }
 
 pub fn Sway.new() -> Sway { Sway {} }
@@ -47,6 +51,7 @@ pub fn Sway.blow(edit self, built: Tower, weight: Pendulum?, wind: F64) {
   claim identical(self, Sway {
     ..(old self).winched(weight).stepped(built, weight, wind, steps_per_tick),
     motions: @motions,
+    leftovers: @leftovers,
   })
 
   // Each recorder reads its own floor's change of speed.
@@ -67,6 +72,33 @@ pub fn Sway.blow(edit self, built: Tower, weight: Pendulum?, wind: F64) {
     reading = (acceleration.abs() / gravity * 1e6).round()
     @motions[level] = reading.to_int() else panic("the sway has run away")
   }
+
+  for edit leftover in @leftovers { leftover.ticks_left -= 1 }
+  @leftovers.retain(leftover => leftover.ticks_left > 0)
+}
+
+// Takes the top floor off `built` without a jolt. Every force on what remains is as it was: the
+// floor below still feels the story's pull, which then fades, and the weight moves to the new roof
+// with the same swing.
+pub fn Sway.remove_floor(edit self, built: Tower) {
+  require built.height() > 1
+
+  (top, roof) = (built.height() - 1, built.height() - 2)
+  @leftovers.retain(leftover => leftover.level != top)
+  @leftovers.push(Leftover { level: roof, pull: @story_pull(built, top) })
+  @weight_offset += @offsets[roof] - @offsets[top]
+  @weight_speed += @speeds[roof] - @speeds[top]
+  for level in top..max_floors {
+    @offsets[level] = @offsets[roof]
+    @speeds[level] = @speeds[roof]
+  }
+}
+
+// What a floor still feels of the stories that were taken off it.
+fn leftover_pull(leftovers: [Leftover], level: Size) -> F64 {
+  leftovers.sum(leftover => {
+    if leftover.level == level { leftover.pull * tower.unsettled(leftover.ticks_left) } else { 0.0 }
+  })
 }
 
 // Shortening the cable draws the weight toward the middle, by enough that its swing gains no
@@ -87,7 +119,10 @@ fn Sway.step(edit self, built: Tower, weight: Pendulum?, wind: F64) {
   // weight, except as a pull on the roof, and that pull doesn't depend on the wind.
   spec pull = (old self).weight_pull(weight, built.height() - 1)
   claim every level in 0..built.height() {
-    identical(@speeds[level], speed_after(old @offsets, old @speeds, built, level, wind, pull))
+    identical(
+      @speeds[level],
+      speed_after(old @offsets, old @speeds, old @leftovers, built, level, wind, pull),
+    )
   }
 
   claim every level in built.height()..max_floors {
@@ -112,7 +147,8 @@ fn Sway.step(edit self, built: Tower, weight: Pendulum?, wind: F64) {
 
     pull_from_below = @story_pull(built, level)
     push = wind_push * wind * wind * (1.0 + exposure_per_level * F64(level)) * built.cladding(level)
-    @speeds[level] += (push + pull_from_above - pull_from_below) * step_seconds
+    leftover = leftover_pull(@leftovers, level)
+    @speeds[level] += (push + leftover + pull_from_above - pull_from_below) * step_seconds
     pull_from_above = pull_from_below
   }
 
@@ -164,11 +200,12 @@ pub fn Sway.blown(self, built: Tower, weight: Pendulum?, wind: F64) -> Sway {
   next
 }
 
-// A floor's speed after a step: the wind and whatever is above push it, and its story pulls it
-// back.
+// A floor's speed after a step: the wind and whatever is or was above push it, and its story pulls
+// it back.
 spec fn speed_after(
   offsets: [F64; max_floors],
   speeds: [F64; max_floors],
+  leftovers: [Leftover],
   built: Tower,
   level: Int,
   wind: F64,
@@ -182,7 +219,8 @@ spec fn speed_after(
     spring_pull(offsets, speeds, built, level + 1)
   }
 
-  speeds[level] + (push + above - spring_pull(offsets, speeds, built, level)) * step_seconds
+  below = spring_pull(offsets, speeds, built, level)
+  speeds[level] + (push + leftover_pull(leftovers, level) + above - below) * step_seconds
 }
 
 spec fn spring_pull(

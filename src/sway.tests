@@ -142,3 +142,37 @@ test "winching in time with the swing can't pump up the sway" {
 
   expect moving.energy(built, long) < at_first
 }
+
+test "when a floor comes off in mid-sway, the weight keeps its swing and the roof its pull" {
+  var moving = after_gust(tower_of(8), Pendulum {})
+  before = moving
+  moving.remove_floor(tower_of(8))
+  expect moving.offsets[..7] == before.offsets[..7] and moving.speeds[..7] == before.speeds[..7]
+  expect moving.roof_offset() == moving.offsets[6] and moving.offsets[7] == moving.offsets[6]
+  expect leftover_pull(moving.leftovers, 6) == before.story_pull(tower_of(8), 7)
+
+  var unchanged = copy before
+  expect (moving.swing(Pendulum {}, 6) - unchanged.swing(Pendulum {}, 7)).abs() < 1e-12
+}
+
+// By pausing, a player can add floors while the roof is fastest, and take them back as it turns.
+// Without the leftover pull, that would feed the sway until it ran away.
+test "building and taking back in time with the sway can't pump it up" {
+  height = each(6, 16)
+  var built = tower_of(5), moving = after_gust(built, none), roughest = [0, 0]
+  for tick in 0..2000 {
+    speed = moving.speeds[4]
+    moving.blow(built, none, 0.0)
+    roughest[tick / 1000] = max(roughest[tick / 1000], moving.highest_reading(built))
+    if speed * moving.speeds[4] < 0.0 {
+      while built.height() > 5 {
+        moving.remove_floor(built)
+        built.remove_floor()
+      }
+    } else if moving.speeds[4].abs() < speed.abs() {
+      while built.height() < height { built.add_floor() }
+    }
+  }
+
+  expect roughest[1] < roughest[0] / 2
+}

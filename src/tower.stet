@@ -87,13 +87,16 @@ fn a_tick_later(works: [NewWork]) -> List<NewWork> {
   })
 }
 
-// How much of a level's new work bears no load yet. Each piece goes from 1 to 0, slowly at both
-// ends, since even a sudden start or stop would be felt.
+// How much of a level's new work bears no load yet.
 fn slack(works: [NewWork], level: Size) -> F64 {
-  works.sum(work => {
-    left = if work.level == level { F64(work.ticks_left) / F64(settling_ticks) } else { 0.0 }
-    left * left * (3.0 - 2.0 * left)
-  })
+  works.sum(work => if work.level == level { unsettled(work.ticks_left) } else { 0.0 })
+}
+
+// How much of a change is still to come. It goes from 1 to 0, slowly at both ends, since even a
+// sudden start or stop would be felt.
+pub fn unsettled(ticks_left: Size) -> F64 {
+  left = F64(ticks_left) / F64(settling_ticks)
+  left * left * (3.0 - 2.0 * left)
 }
 
 // The share of its wind that a floor catches now.
