@@ -22,11 +22,12 @@ pub data Outcome { floor: Floor, pays: Bool = false, blames: StormId? = none }
 
 pub fn Floor.occupied() -> Floor { Floor { lease: :occupied } }
 
-pub fn Floor.just_built() -> Floor {
+// It owes nothing for a month that was paid by a floor that it replaces.
+pub fn Floor.just_built(last_month_paid: Size? = none) -> Floor {
   claim result.lease == :vacant(7 * ticks_per_day)
-  claim result.recorder.is_steady() and result.last_month_paid is none
+  claim result.recorder.is_steady() and result.last_month_paid == last_month_paid
 
-  Floor { lease: :vacant(ticks_to_let) }
+  Floor { lease: :vacant(ticks_to_let), last_month_paid }
 }
 
 pub fn Floor.is_occupied(self) -> Bool { @lease is :occupied }

@@ -292,9 +292,9 @@ pub fn Game.buy(edit self, work: Work) {
   claim every story, home in old @real.tenants.floors { @real.tenants.floors[story] == home }
 
   // Each tower gains an empty floor if one was bought. Nothing else about its tenants changes.
-  spec added = if succeeds and work is :add_floor { [Floor.just_built()] } else { [] }
-  claim @real.tenants.is_extension_of(old @real.tenants, added)
-  claim @ghost.tenants.is_extension_of(old @ghost.tenants, added)
+  spec has_new_floor = succeeds and work is :add_floor
+  claim @real.tenants.is_extension_of(old @real.tenants, has_new_floor)
+  claim @ghost.tenants.is_extension_of(old @ghost.tenants, has_new_floor)
   claim @pendulum == old @pendulum
 
   // The player gets what was paid for, and no more.

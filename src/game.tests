@@ -416,10 +416,33 @@ test "a floor can't be taken back once tenants have moved in" {
 }
 
 test "the ghost's tenants can't be turned out either" {
-  var game = built_on(1, 6)
-  game.wait(7 * ticks_per_day)
-  game.ghost = game.ticked().ghost  // Only the ghost's floor is let.
-  game.expect_refusal(:has_ghost_tenants(5))
+  var game = built_on(12, 8)
+  game.wait(10 * ticks_per_day - 1)
+  expect not game.real.tenants.floors[7].is_occupied()
+  game.expect_refusal(:has_ghost_tenants(7))
+}
+
+test "a floor whose tenants paid and left can be taken back, but not charged again that month" {
+  var game = built_on(2 * 28, 10)
+  game.wait(10 * ticks_per_day - 1)
+  before = game
+  expect before.real.tenants.floors[9].has_paid(2)
+  expect before.real.tenants.notices.any(notice => notice.level == 9)
+  expect game.take_back() == 56 and game.coins == before.coins + 56
+  expect game.real.tenants.notices == before.real.tenants.notices
+
+  game.buy(:add_floor)
+  while not game.real.tenants.floors[9].is_occupied() {
+    (coins_before, floors_before) = (game.coins, game.real.tenants.floors)
+    game.tick()
+    paid_below = List.filled_by(9, level => level).filter(level => {
+      game.real.tenants.floors[level].has_paid(2) and not floors_before[level].has_paid(2)
+    })
+
+    expect game.coins == coins_before + paid_below.sum(level => 5 + level)
+  }
+
+  expect calendar.month(game.now()) == 2
 }
 
 test "a floor can be taken back until the season is over" {

@@ -13,6 +13,8 @@ pub type Tenants {
   pub readonly floors: List<Floor>,
   pub readonly rent_paid: Size = 0,
   pub readonly notices: List<Notice> = [],
+  // The last month that each level had paid for, when its floor was last taken back.
+  paid_when_removed: [Size?; max_floors] = [none; max_floors],
 }
   claim @floors.size <= max_floors
 
@@ -36,13 +38,14 @@ pub fn Tenants.notices_naming(self, storm: StormId) -> Size {
 pub fn Tenants.add_floor(edit self) {
   require @floors.size < max_floors
 
-  @floors.push(Floor.just_built())
+  @floors.push(Floor.just_built(@paid_when_removed[@floors.size]))
 }
 
 pub fn Tenants.remove_floor(edit self) {
   require @floors.last() is some(top) and not top.is_occupied()
 
-  _ = @floors.pop()
+  removed = @floors.remove(@floors.size - 1)
+  @paid_when_removed[@floors.size] = removed.last_month_paid
 }
 
 // Lives through one tick.
@@ -78,11 +81,23 @@ pub fn Tenants.lived(self, motions: [Motion; max_floors], storm: StormId, tick: 
   next
 }
 
-// These are the `earlier` tenants, with the same rent and notices, and with `added` on top.
-pub spec fn Tenants.is_extension_of(self, earlier: Tenants, added: [Floor]) -> Bool {
+// These are the `earlier` tenants, with the same rent and notices, and maybe a new floor on top.
+pub spec fn Tenants.is_extension_of(self, earlier: Tenants, has_new_floor: Bool) -> Bool {
+  added = if has_new_floor {
+    [Floor.just_built(earlier.last_month_paid(earlier.floors.size))]
+  } else {
+    []
+  }
+
   @floors == earlier.floors + added
     and @rent_paid == earlier.rent_paid
     and @notices == earlier.notices
+}
+
+// The last month that a level paid for, whether or not its floor still stands.
+pub spec fn Tenants.last_month_paid(self, level: Int) -> Size? {
+  if not (0 <= level < max_floors) { return none }
+  if level < @floors.size { @floors[level].last_month_paid } else { @paid_when_removed[level] }
 }
 
 // No notice, and no floor's queasiness, is put down to any but the first `count` storms.
