@@ -90,9 +90,7 @@ fn App.has_fresh_notice(self) -> Bool {
 }
 
 pub fn App.buy(edit self, work: Work) {
-  @game.buy(work) catch reason {
-    return @announce(words.refusal(reason, @game.now()), is_bad: true, refusal: reason)
-  }
+  @game.buy(work) catch reason { return @refuse(reason) }
 
   period = words.seconds(@game.tower.rhythm().period)
   @announce(match work {
@@ -101,12 +99,23 @@ pub fn App.buy(edit self, work: Work) {
   })
 }
 
+pub fn App.take_back(edit self) {
+  number = @game.tower.height()
+  refund = @game.take_back() catch reason { return @refuse(reason) }
+  @selected = min(@selected, @game.tower.height() - 1)
+  @announce("Floor {number} is taken back. You get {words.coins(refund)}.")
+}
+
 pub fn App.select_above(edit self) {
   if @selected + 1 < @game.tower.height() { @selected += 1 }
 }
 
 pub fn App.select_below(edit self) {
   if @selected > 0 { @selected -= 1 }
+}
+
+fn App.refuse(edit self, reason: Refusal) {
+  @announce(words.refusal(reason, @game.now()), is_bad: true, refusal: reason)
 }
 
 fn App.announce(edit self, take text: Text, is_bad: Bool = false, refusal: Refusal? = none) {

@@ -19,16 +19,16 @@ const instructions = """
   o_O  Queasy ones hold it back until their floor settles.
   @~@  Seasick ones are about to leave, and the floor is slow to relet.
 
-  Each floor slows the tower's rhythm, and each brace quickens it, so
-  keep retuning the pendulum. Make the chart's two gold humps low and
-  level. The peak behind them is the ghost tower, which has no pendulum.
-  A tall tower needs braces too. They do most near the ground, and take
-  five days to reach their full strength.
+  Each floor slows the tower's rhythm and each brace quickens it, so keep
+  retuning the pendulum. Make the chart's two gold humps low and level.
+  The peak behind them is the ghost, which has no pendulum. A tall tower
+  needs braces, which do most near the ground and take five days to set.
 
   a    add a floor             ← →  shorten or lengthen the pendulum
   ↑ ↓  pick a story            - +  loosen or tighten its brake
   s    stiffen that story      n    read the tenants' notices
   f    fast forward            space  pause (you can still work)
+  u    take back the top floor, if it's empty and under ten days old
   l    read the storm log. There, b takes you back to five days before a
        storm, to try again. You have three second chances a season.
   """

@@ -59,6 +59,7 @@ fn play(edit app: App) {
 fn handle_keys(edit app: App) {
   if is_typed("a") { app.buy(:add_floor) }
   if is_typed("s") { app.buy(:stiffen(app.selected)) }
+  if is_typed("u") { app.take_back() }
   if ui.is_pressed(:up) { app.select_above() }
   if ui.is_pressed(:down) { app.select_below() }
   if ui.is_pressed(:right) { app.game.adjust(:lengthen) }

@@ -1,6 +1,7 @@
 import ./balance { Player }
 import ./calendar { season_ticks, ticks_per_day, ticks_per_month }
 import ./game { Building, Game, Work }
+import ./helpers { tower_of }
 import ./pendulum { Adjustment, Pendulum }
 
 const up = "\x1b[A"
@@ -277,7 +278,16 @@ test "the news tells of the player's own rent and notices, and never the ghost's
   expect ghost_only_rents > 0
 }
 
-type Action = build | stiffen | pick_above | pick_below | adjust(Adjustment) | pause | fast | beat
+type Action =
+  | build
+  | stiffen
+  | take_back
+  | pick_above
+  | pick_below
+  | adjust(Adjustment)
+  | pause
+  | fast
+  | beat
 
 // What README.md says that the keys do, worked out on a bare game.
 type Model { game: Game, story: Int = 0, is_paused: Bool = false, is_fast: Bool = false }
@@ -286,6 +296,10 @@ fn Model.act(edit self, action: Action) {
   match action {
     :build => @game.buy(:add_floor) catch _ {}
     :stiffen => @game.buy(:stiffen(@story)) catch _ {}
+    :take_back => {
+      _ = @game.take_back() catch _ {}
+      if @story == @game.tower.height() { @story -= 1 }
+    }
     :pick_above => @story = min(@story + 1, @game.tower.height() - 1)
     :pick_below => @story = max(@story - 1, 0)
     :adjust(adjustment) => @game.adjust(adjustment)
@@ -300,6 +314,7 @@ fn Model.act(edit self, action: Action) {
 table key_for(action: Action) -> Str {
   :build             => "a"
   :stiffen           => "s"
+  :take_back         => "u"
   :pick_above        => up
   :pick_below        => down
   :adjust(:lengthen) => right
@@ -319,7 +334,7 @@ test "each key makes its one move in the game, and nothing else does" (actions: 
   for action in actions.first_items(20) {
     model.act(action)
     _ = if action is :beat { screen.wait(1) } else { screen.press(key_for(action)) }
-    expect screen.app.game == model.game
+    expect screen.app.game == model.game and screen.app.selected == model.story
   }
 }
 
@@ -560,6 +575,16 @@ test "the help, the bottom line and the summary show all of their keys" {
   var screen = Screen {}
   expect screen.has_line("Build to 16 floors") and screen.has_line("l read the storm log")
   expect screen.has_line("three second chances") and screen.has_line("Press Enter to play")
+  for keys in [
+    "a add a floor ← → shorten or lengthen the pendulum",
+    "↑ ↓ pick a story - + loosen or tighten its brake",
+    "s stiffen that story n read the tenants' notices",
+    "f fast forward space pause (you can still work)",
+    "u take back the top floor, if it's empty and under ten days old",
+  ] {
+    expect screen.has_line("│ {keys} │")
+  }
+
   expect screen.has_line("Sep 1 5/5 occupied") and screen.has_line("? help q quit")
   expect screen.press("\r").lines()[23].trim()
     == "a floor s stiffen ↑↓ story ←→ length -+ brake space pause l log ? help q quit"
@@ -737,4 +762,133 @@ test "a replay or the next season has three chances, an empty log and no last tr
   expect screen.has_line("is over") and not screen.has_line("chances used")
   _ = screen.press("l")
   expect screen.log_lines().count(line => not line.ends_with("%")) == 10
+}
+
+const no_new_floor = "There's no new floor to take back."
+
+// The first moment of a day, where September is month 0.
+fn moment(month: Int, day: Int) -> Int { month * ticks_per_month + (day - 1) * ticks_per_day }
+
+// Presses these keys, and returns the news.
+fn Screen.news_after(edit self, keys: Str) -> Text {
+  _ = @press(keys)
+  @news()
+}
+
+test "u takes back a new floor once, and the dashboard is as it was" {
+  var screen = paused_at(moment(0, 2))
+  expect screen.news_after("u") == no_new_floor and screen.has_line("Sep 2 5/5 occupied 65 coins")
+  before = screen.text()
+  expect screen.press("a").contains("25 coins")
+  expect screen.news_after("u") == "Floor 6 is taken back. You get 40 coins."
+  expect screen.text().lines()[..22] == before.lines()[..22]
+  expect screen.press("u") == before
+}
+
+test "the story's braces go with it, and the other stories keep theirs" {
+  var screen = paused_at(moment(0, 2))
+  _ = screen.press("sa" + up.repeat(5) + "ss" + right)
+  expect screen.has_line("5/6 occupied 7 coins")
+  screen.skip_to(moment(0, 4))
+  expect screen.news_after("u") == "Floor 6 is taken back. You get 53 coins."
+  expect screen.has_line("Sep 4 5/5 occupied 60 coins") and screen.has_line("Stiffen 5 (0/3)")
+  expect screen.has_line("Add a floor 40 coins") and screen.has_line("Length 0.42 m Brake 6/10")
+  expect screen.has_line("Tower {words.seconds(tower_of(5, [0]).rhythm().period)}")
+  expect screen.app.game.tower.braces == [1, 0, 0, 0, 0]
+  _ = screen.press("a" + up)
+  expect screen.has_line("5/6 occupied 20 coins") and screen.has_line("Stiffen 6 (0/3)")
+}
+
+test "six floors that are bought and taken back in one pause leave the season as it was" {
+  var screen = paused_at(april_10), no_moves = paused_at(season_ticks)
+  expect screen.has_line("Apr 10 5/5 occupied 310 coins")
+  _ = screen.press("a".repeat(6))
+  expect screen.has_line("5/11 occupied 10 coins")
+  for (number, refund) in [(11, 60), (10, 56), (9, 52), (8, 48), (7, 44), (6, 40)] {
+    expect screen.news_after("u") == "Floor {number} is taken back. You get {refund} coins."
+  }
+
+  expect screen.news_after("u") == no_new_floor
+  screen.skip_to(season_ticks)
+  expect screen.has_line("5/5 occupied 345 coins")
+  expect screen.has_line("Your tower 5 0 315 ") and screen.has_line("Ghost tower 5 0 315 ")
+  _ = screen.press("l")
+  expect screen.log_lines()[9] == "Juno May 10 5 0.40 m 6 72% 108% 0 0"
+  expect screen.app.game == no_moves.app.game and screen.app.chances == no_moves.app.chances
+}
+
+test "a floor that's ten days old stays, even once a newer one has gone" {
+  var screen = paused_at(moment(0, 2))
+  _ = screen.press("a")
+  screen.skip_to(moment(0, 12))
+  expect screen.news_after("u") == no_new_floor and screen.has_line("6/6 occupied 35 coins")
+  screen.skip_to(moment(1, 2))
+  expect screen.has_line("80 coins") and screen.press("a").contains("36 coins")
+  expect screen.news_after("u") == "Floor 7 is taken back. You get 44 coins."
+  expect screen.news_after("u") == no_new_floor and screen.has_line("6/6 occupied 80 coins")
+}
+
+test "u says why a new floor with tenants stays" {
+  var screen = paused_at(moment(0, 2))
+  _ = screen.press("a")
+  screen.skip_to(moment(0, 10))
+  expect screen.news_after("u") == "Floor 6 has tenants, so it can't be taken back."
+  expect screen.has_line("6/6 occupied 35 coins")
+
+  // With so short a cable, my new floor is too shaky to let, but the ghost's isn't.
+  screen = paused_at(0)
+  _ = screen.press(left.repeat(15))
+  screen.skip_to(moment(0, 11))
+  _ = screen.press("a")
+  screen.skip_to(moment(0, 21) - 1)
+  expect screen.news_after("u")
+    == "Floor 6 has tenants in the ghost tower, so it can't be taken back."
+  expect screen.has_line("/6 occupied 25 coins")
+}
+
+test "after going back, a floor can be taken back as it could the first time" {
+  var screen = paused_at(moment(2, 22))
+  _ = screen.press("a")
+  screen.skip_to(moment(2, 24))
+  expect screen.news_after("u") == "Floor 6 is taken back. You get 40 coins."
+  screen.skip_to(december_10)
+  _ = screen.press("lby")
+  expect screen.has_line("Nov 23 5/6 occupied 95 coins")
+  _ = screen.press("u")
+  expect screen.has_line("Nov 23 5/5 occupied 135 coins")
+  expect screen.press("l").contains("Second chances left: 2")
+}
+
+test "taking back spends no chance, and a storm's line keeps its floors" {
+  var screen = paused_at(moment(2, 28))
+  _ = screen.press("a")
+  screen.skip_to(moment(3, 1))
+  _ = screen.press("u")
+  expect screen.has_line("Dec 1 5/5 occupied")
+  expect screen.press("l").contains("Second chances left: 3")
+  expect screen.log_lines()[3].starts_with("Dagmar Nov 28 6 ")
+}
+
+test "u does nothing under a page or in a small terminal, and doesn't end a pause" {
+  var screen = paused_at(moment(0, 2))
+  _ = screen.press("a")
+  before = screen.app
+  for page in ["?", "n", "l", "q"] { _ = screen.press(page + "u\x1b") }
+  _ = screen.resize((79, 24))
+  _ = screen.press("u")
+  _ = screen.resize((80, 24))
+  expect screen.app == before
+  expect screen.news_after("u") == "Floor 6 is taken back. You get 40 coins."
+  expect screen.has_line("PAUSED Sep 2 5/5 occupied 65 coins")
+}
+
+test "u still works from May 22, but not on the summary" {
+  var screen = paused_at(moment(8, 21))
+  _ = screen.press("aa")
+  screen.skip_to(moment(8, 22))
+  expect screen.news_after("u") == "Floor 7 is taken back. You get 44 coins."
+  expect screen.has_line("a Add a floor --")
+  screen.skip_to(season_ticks)
+  summary = screen.text()
+  expect screen.press("u") == summary
 }

@@ -33,6 +33,8 @@ fn main() {
   wait_for(terminal, edit screen, "65 coins")
   terminal.add("a".bytes)
   wait_for(terminal, edit screen, "Floor 6 is up")
+  terminal.add("u".bytes)
+  wait_for(terminal, edit screen, "Floor 6 is taken back")
   terminal.add("f".bytes)
   wait_for(terminal, edit screen, "days to go")
   terminal.add("lby".bytes)
