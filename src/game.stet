@@ -4,7 +4,7 @@ import ./floor { Floor }
 import ./pendulum { Adjustment, Pendulum }
 import ./sway { Motion, Sway }
 import ./tenants { Tenants }
-import ./tower { Level, Tower, max_braces, max_floors }
+import ./tower { Braces, Level, Tower, max_braces, max_floors }
 import ./weather { Weather, storm_count }
 
 const starting_coins = 30
@@ -53,6 +53,20 @@ pub type Game {
   claim @coins >= 0
   claim @real.tenants.floors.size == @tower.height()
   claim @ghost.tenants.floors.size == @tower.height()
+  claim @bought_at.size == @tower.height() - 5
+  // Coins come only from rent, and all that's spent and not returned is standing in the tower.
+  claim every pub method {
+    @coins + list_price(@tower.braces) - @real.tenants.rent_paid
+      == old @coins + list_price(old @tower.braces) - old @real.tenants.rent_paid
+  }
+  // No move makes a level's rent due again, even if its floor is taken back and bought again.
+  claim every pub method except [tick] {
+    every level in 0..max_floors {
+      @real.tenants.last_month_paid(level) == (old @real.tenants).last_month_paid(level)
+        and @ghost.tenants.last_month_paid(level) == (old @ghost.tenants).last_month_paid(level)
+    }
+  }
+  claim every pub method except [buy, take_back] { @bought_at == old @bought_at }
   // The log has a line for just the storms that have arrived.
   claim @arrivals.size <= 10
   claim every id, storm in @weather.storms {
@@ -297,6 +311,9 @@ pub fn Game.buy(edit self, work: Work) {
   claim @ghost.tenants.is_extension_of(old @ghost.tenants, has_new_floor)
   claim @pendulum == old @pendulum
 
+  // A floor's ten days start now, and a brace doesn't renew them.
+  claim @bought_at == if has_new_floor { old @bought_at + [@now()] } else { old @bought_at }
+
   // The player gets what was paid for, and no more.
   claim if succeeds and work is :add_floor { @tower.braces == old @tower.braces + [0] }
   claim if succeeds and work is :stiffen(story) {
@@ -316,10 +333,10 @@ pub fn Game.buy(edit self, work: Work) {
   @coins -= cost
   match work {
     :add_floor => {
+      @bought_at.push(@now())
       @tower.add_floor()
       @real.tenants.add_floor()
       @ghost.tenants.add_floor()
-      @bought_at.push(@now())
     }
     :stiffen(level) => @tower.stiffen(level)
   }
@@ -327,6 +344,29 @@ pub fn Game.buy(edit self, work: Work) {
 
 // Takes the top floor and its braces off both towers, and returns the coins that it gives back.
 pub fn Game.take_back(edit self) -> Int {
+  spec kept = old @tower.height() - 1
+
+  // It works on just a floor that was bought less than ten days ago, and is empty in both towers.
+  claim succeeds
+    == (not (old self).is_over()
+      and kept >= 5
+      and @now() < (old @bought_at)[kept - 5] + 10 * ticks_per_day
+      and (old @real.tenants.floors)[kept].lease is :vacant(_)
+      and (old @ghost.tenants.floors)[kept].lease is :vacant(_))
+  claim if fails { identical(self, old self) }
+
+  // The player gets the price of that floor and its braces, and they're gone.
+  claim if succeeds {
+    result == 40 + 4 * (kept + 1 - 6) + [0, 5, 5 + 8, 5 + 8 + 11][(old @tower.braces)[kept]]
+      and @coins == old @coins + result
+      and @tower.braces == (old @tower.braces)[..kept]
+      and @bought_at == (old @bought_at)[..kept - 5]
+  }
+
+  // Nobody is turned out, no rent or notice is lost, and no other floor is moved.
+  claim @real.keeps_everyone_in(old @real) and @ghost.keeps_everyone_in(old @ghost)
+  claim @pendulum == old @pendulum
+
   if @is_over() { fail Refusal.season_over }
   bought = @bought_at.last() else fail Refusal.no_new_floor
   if @now() - bought >= ticks_to_take_back { fail Refusal.no_new_floor }
@@ -351,4 +391,35 @@ pub fn Game.take_back(edit self) -> Int {
   @ghost.tenants.remove_floor()
   _ = @bought_at.pop()
   refund
+}
+
+// A floor that's taken back before the clock moves leaves no trace.
+pub fn taking_back_undoes_buying(game: Game) -> ProofOnly<Bool> {
+  claim succeeds and result
+
+  var slipped = game
+  slipped.buy(:add_floor) catch _ { return proof_only(true) }
+  _ = slipped.take_back()
+  proof_only(identical(slipped, game))
+}
+
+// What a tower with these braces costs, at 20 + 4 * level for each floor. That counts the first
+// five too, which makes no difference to a change in the total.
+spec fn list_price(braces: [Braces]) -> Int {
+  20 * braces.size
+    + 2 * braces.size * (braces.size - 1)
+    + braces.sum(count => [0, 5, 5 + 8, 5 + 8 + 11][count])
+}
+
+// Each floor that had tenants is still there, and each one that's there is just as it was.
+spec fn Building.keeps_everyone_in(self, earlier: Building) -> Bool {
+  @tenants.rent_paid == earlier.tenants.rent_paid
+    and @tenants.notices == earlier.tenants.notices
+    and every level, home in earlier.tenants.floors {
+      if level < @tenants.floors.size {
+        @tenants.floors[level] == home and @sway.moves_like(earlier.sway, level)
+      } else {
+        not home.is_occupied()
+      }
+    }
 }

@@ -200,6 +200,12 @@ pub fn Sway.blown(self, built: Tower, weight: Pendulum?, wind: F64) -> Sway {
   next
 }
 
+pub spec fn Sway.moves_like(self, other: Sway, level: Int) -> Bool {
+  0 <= level < max_floors
+    and identical(@offsets[level], other.offsets[level])
+    and identical(@speeds[level], other.speeds[level])
+}
+
 // A floor's speed after a step: the wind and whatever is or was above push it, and its story pulls
 // it back.
 spec fn speed_after(

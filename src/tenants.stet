@@ -56,6 +56,9 @@ pub fn Tenants.live(edit self, motions: [Motion; max_floors], storm: StormId, ti
     @floors[level] == (old @floors)[level].after(motions[level], storm, tick).floor
   }
 
+  // A level that's been taken back remembers what it paid.
+  claim @paid_when_removed == old @paid_when_removed
+
   // Each payment is counted once, and each departure gives one notice for the right floor.
   claim @rent_paid == old @rent_paid + rent_from(old @floors, motions, storm, tick, @floors.size)
   claim @notices == old @notices + notices_from(old @floors, motions, storm, tick, @floors.size)

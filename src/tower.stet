@@ -31,6 +31,8 @@ pub type Tower {
   new_braces: List<NewWork> = [],
 }
   claim 1 <= @braces.size <= max_floors
+  claim every work in @new_floors { work.level < @braces.size }
+  claim every work in @new_braces { work.level < @braces.size }
 
 // The slowest way that a tower sways, which is the one that gusts stir up most.
 pub data Rhythm {
