@@ -393,12 +393,16 @@ pub fn Game.take_back(edit self) -> Int {
   refund
 }
 
-// A floor that's taken back before the clock moves leaves no trace.
-pub fn taking_back_undoes_buying(game: Game) -> ProofOnly<Bool> {
+// A floor that's taken back before the clock moves leaves no trace, and nor do its braces.
+pub fn taking_back_undoes_buying(game: Game, braces: Braces) -> ProofOnly<Bool> {
   claim succeeds and result
 
   var slipped = game
   slipped.buy(:add_floor) catch _ { return proof_only(true) }
+  story = Work.stiffen(game.tower.height())
+  if braces >= 1 { slipped.buy(story) catch _ {} }
+  if braces >= 2 { slipped.buy(story) catch _ {} }
+  if braces >= 3 { slipped.buy(story) catch _ {} }
   _ = slipped.take_back()
   proof_only(identical(slipped, game))
 }
