@@ -15,6 +15,7 @@ It needs a UTF-8 terminal of at least 80 by 24.
 | Key | What it does |
 |-|-|
 | `a` | Add a floor |
+| `u` | Take back the top floor, if it's empty and less than ten days old |
 | `↑` `↓`, then `s` | Pick a story, and stiffen it with a brace |
 | `←` `→` | Shorten or lengthen the pendulum |
 | `-` `+` | Loosen or tighten its brake |
@@ -28,13 +29,18 @@ the chart's two gold humps low and level. A tall tower also needs two or three b
 floor, and they do most near the ground. A brace takes five days to reach its full strength. A floor
 takes a week to let, so the last day to buy one is May 21.
 
+If you didn't mean to buy a floor, `u` takes it back, and returns what you paid for it and its
+braces. You have ten days, but only until tenants move in, in your tower or the ghost. In calm
+weather that's a week.
+
 The storm log shows what you had when each storm arrived, how hard it shook each tower, and how many
 tenants it drove out. Three times a season, even after the end, you can go back to five days before
 one of those storms. Everything since is undone, and the log shows how your last try compares.
 
 ## What's proved
 The proofs are about the game's state, and stop short of the screen and the keys. They hold for each
-tick that finishes: buying and retuning are proved never to crash, but a tick isn't.
+tick that finishes: buying and retuning are proved never to crash, but a tick and taking back a
+floor aren't.
 - **The two towers.** They start alike, and have the same floors and braces. In each tick they get
   the same wind, and it pushes each floor of both equally. The pendulum acts only by its pull on the
   roof. No move changes the weather. A purchase doesn't move either tower at that instant, but how
@@ -55,12 +61,19 @@ tick that finishes: buying and retuning are proved never to crash, but a tick is
   steady moment.
 - **Too late to let.** An empty floor counts as too late if its wait outlasts the season, and so
   does every empty floor once the season is over. A steady floor counts as too late for no other
-  reason, and one that's in time has tenants by the end if it stays steady.
+  reason, and one that's in time has tenants by the end if it stays steady and is kept.
 - **Buying.** The player starts with five floors and 30 coins. The sixth floor costs 40 and each
   after it 4 more, and a story's braces cost 5, 8 and 11. A purchase goes through whenever there's
   time, room and money for it, takes just that price, and builds just what was asked for. A refused
   one changes nothing, and the coins never fall below zero. Floors are sold until the end of May 21,
   and never when their wait would outlast the season. Braces are sold to the end.
+- **Taking back** works just when the season is in play, and the top floor was bought less than ten
+  days ago and is empty in both towers. It removes that floor and its braces, returns just their
+  price, and can't return it twice: coins and the price of what's standing always add up, apart from
+  rent. A refusal changes nothing. Nobody is turned out, no rent or notice is lost, no other floor
+  moves at that instant, and the pendulum's settings, the clock and the log stay. A floor that's
+  bought in its place owes nothing for a month that the old one paid. Buying a floor, bracing its
+  story and taking it back, with no tick or other move between, restores the whole game exactly.
 - **Retuning** is free and immediate, and changes nothing but the one setting. The cable stays
   between 0.1 and 5 m. Nothing is proved about how tenants feel a sudden, large change.
 - **The storm log** records just the storms that have arrived, each with the floors and the pendulum
@@ -80,7 +93,10 @@ tick that finishes: buying and retuning are proved never to crash, but a tick is
 - That a tuned pendulum calms the tower, that every floor and brace changes its rhythm, and that
   neither a setting nor winching feeds the sway.
 - That building doesn't jolt the tower: new work takes up its load over five days, and in a strong
-  wind without gusts, no purchase upsets anyone.
+  wind without gusts, no purchase upsets anyone. Nor does taking floors back, whose pull fades over
+  five days, and buying and taking back in time with the sway doesn't feed it.
+- That a floor which is taken back in the same pause leaves no trace when you also retune or brace
+  other stories in between, or buy several. The news and the picked story after `u` are tested too.
 - The length of a day and of the season, the dates, the storms' names and winds, how much queasiness
   is unbearable, and how fast it fades.
 - The balance: a simple player who retunes and braces usually wins, and one who does only one of
