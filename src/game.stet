@@ -400,9 +400,18 @@ pub fn taking_back_undoes_buying(game: Game, braces: Braces) -> ProofOnly<Bool> 
   var slipped = game
   slipped.buy(:add_floor) catch _ { return proof_only(true) }
   story = Work.stiffen(game.tower.height())
-  if braces >= 1 { slipped.buy(story) catch _ {} }
-  if braces >= 2 { slipped.buy(story) catch _ {} }
-  if braces >= 3 { slipped.buy(story) catch _ {} }
+  if braces >= 1 {
+    slipped.buy(story) catch _ {}
+  }
+
+  if braces >= 2 {
+    slipped.buy(story) catch _ {}
+  }
+
+  if braces >= 3 {
+    slipped.buy(story) catch _ {}
+  }
+
   _ = slipped.take_back()
   proof_only(identical(slipped, game))
 }
