@@ -54,6 +54,9 @@ pub fn Sway.blow(edit self, built: Tower, weight: Pendulum?, wind: F64) {
     leftovers: @leftovers,
   })
 
+  // A tick only lets leftover pulls fade, so a tower that has lost no floor never feels one.
+  claim @leftovers.size <= old @leftovers.size
+
   // Each recorder reads its own floor's change of speed.
   claim every level in 0..max_floors {
     reading_for((old @speeds)[level], @speeds[level]) == @motions[level]
