@@ -38,22 +38,26 @@ tenants it drove out. Three times a season, even after the end, you can go back 
 one of those storms. Everything since is undone, and the log shows how your last try compares.
 
 ## What's proved
-The proofs are about the game's state, and stop short of the screen and the keys. They hold for each
-tick that finishes: buying and retuning are proved never to crash, but a tick and taking back a
-floor aren't.
+The proofs are about the game's state, and stop short of the screen and the keys. Buying and
+retuning are proved never to crash. Taking back a floor, going back and a tick (one step of the
+clock) aren't, so the rules below hold only when those finish.
+
+Nothing is proved about how hard the towers sway after a move. In fact, buying and taking back a
+floor over and over can drive tenants out, and with a loose brake it can crash the game. See
+[REVIEWS.md](REVIEWS.md).
+
 - **The two towers.** They start alike, and have the same floors and braces. In each tick they get
   the same wind, and it pushes each floor of both equally. The pendulum acts only by its pull on the
-  roof. No move changes the weather. A purchase doesn't move either tower at that instant, but how
-  they move afterward is only tested.
+  roof. No move changes the weather. A purchase doesn't move either tower at that instant.
 - **Motion.** Each floor's recorder reads that floor's own change of speed. The floor is steady just
   when its lingering peak is within a hundredth of gravity and no queasiness is left.
 - **Leaving.** Whether a floor's tenants pay or leave depends on no other floor's motion. They leave
   only if it's unbearable, or if a month ends with their rent still held back. Nobody leaves a
   steady floor, or stays on an unbearable one.
 - **Notices.** Each departure gives one notice, for the storm with the largest share of that floor's
-  queasiness, or the later of two equal ones. Storms never overlap, and each answers for the motion
-  from its arrival until the next one's. The first answers for the opening calm too, and it's only
-  tested that nobody is upset then.
+  queasiness, or the later of two equal ones. Storms never overlap. Each takes the blame for all
+  motion from its arrival until the next one's, even motion that the player caused. The first also
+  takes the blame for the opening calm, so a notice can name it before it arrives.
 - **Rent.** An occupied floor pays at its first steady moment in a 28-day month, and not again that
   month: 5 coins for floor 1, and one more for each floor above. An empty floor pays nothing. Nobody
   stays into the next month without paying, and the player gets every coin, and none of the ghost's.
@@ -68,23 +72,24 @@ floor aren't.
   one changes nothing, and the coins never fall below zero. Floors are sold until the end of May 21,
   and never when their wait would outlast the season. Braces are sold to the end.
 - **Taking back** works just when the season is in play, and the top floor was bought less than ten
-  days ago and is empty in both towers. It removes that floor and its braces, returns just their
-  price, and can't return it twice: coins and the price of what's standing always add up, apart from
-  rent. A refusal changes nothing. Nobody is turned out, no rent or notice is lost, no other floor
-  moves at that instant, and the pendulum's settings, the clock and the log stay. A floor that's
-  bought in its place owes nothing for a month that the old one paid. Buying a floor, bracing its
-  story and taking it back, with no tick or other move between, restores the whole game exactly.
+  days ago and is empty in both towers. A refusal changes nothing. Otherwise the floor and its
+  braces go, and the player gets back just their price, once. Nobody is turned out, no rent or
+  notice is lost, and no other floor moves at that instant. The pendulum's settings, the clock and
+  the log stay as they are.
+- **After taking back,** a floor that's bought in its place owes no rent for a month that the old
+  one paid. Buying a floor, bracing its story and taking it back restores the whole game exactly, if
+  no tick or other move comes between.
 - **Retuning** is free and immediate, and changes nothing but the one setting. The cable stays
-  between 0.1 and 5 m. Nothing is proved about how tenants feel a sudden, large change.
+  between 0.1 and 5 m.
 - **The storm log** records just the storms that have arrived, each with the floors and the pendulum
-  of that moment, and no move changes it. In each tick, the worst motion of the storm that answers
-  for it rises to the highest reading on any floor, and no other storm's changes. From the first
-  arrival, the notices that name those storms add up to each tower's total.
+  of that moment, and no move changes it. A storm's worst motion is the highest reading on any floor
+  while that storm takes the blame. Once the first storm has arrived, the log's notices add up to
+  each tower's total.
 - **Going back** replaces the whole game with the one that was saved as the clock reached five days
   before the storm, and drops every later save. The season is then in play, with the same weather.
-  Each return spends one of three chances. Just the storms that leave the log get a new last try,
-  which is the player's worst motion in them. This relies on every tick being played through
-  `Chances.tick`, and it's only tested that the interface does so, and that a return doesn't crash.
+  Each return spends one of three chances. Each storm that leaves the log keeps the player's worst
+  motion as its last try, and the other last tries stay. It's only tested that the interface plays
+  every tick in the way that makes those saves.
 - **Winning** takes the whole season, and tenants on all 16 of the player's own floors.
 
 ## What's only tested
@@ -93,8 +98,9 @@ floor aren't.
 - That a tuned pendulum calms the tower, that every floor and brace changes its rhythm, and that
   neither a setting nor winching feeds the sway.
 - That building doesn't jolt the tower: new work takes up its load over five days, and in a strong
-  wind without gusts, no purchase upsets anyone. Nor does taking floors back, whose pull fades over
-  five days, and buying and taking back in time with the sway doesn't feed it.
+  wind without gusts, no purchase upsets anyone. Nor does taking floors back once, since their pull
+  fades over five days. Doing it over and over can, as said above.
+- That the opening breeze alone upsets nobody.
 - That a floor which is taken back in the same pause leaves no trace when you also retune or brace
   other stories in between, or buy several. The news and the picked story after `u` are tested too.
 - The length of a day and of the season, the dates, the storms' names and winds, how much queasiness
@@ -115,4 +121,5 @@ floor aren't.
   three chances again.
 - That the log's page shows the recorded figures, and that reading it changes nothing.
 
-That a floor's motion stays a finite number is checked at run time.
+That a floor's motion fits in the game's numbers is checked at run time. If it doesn't, the clock
+stops with an error.
