@@ -49,3 +49,50 @@ with no pendulum.** This was seen only in a test, since no season has such a win
 - **Should the summary ask before it drops a season with second chances left?** Enter closes the
   log, and a second Enter starts the next season. `q` quits at once, too. Either way, the player can
   no longer go back.
+
+## 2027-01-06, at cf19f1d
+The code hasn't changed since the review above, so its findings stand, and I looked elsewhere. I
+found one small bug, and nothing wrong in these:
+- **The terminal,** with the built program: Ctrl, Alt and function keys, a paste, bytes that aren't
+  UTF-8, Ctrl-Z and `fg`, `NO_COLOR`, and no terminal. A month took its 42 seconds at 400 by 110,
+  and with an arrow held down.
+- **Blame:** 1,515 notices from 150 seasons of ordinary play. In each, the tenants were still there
+  at that moment when I replayed it without the named storm's wind.
+- **"Typical sway"** against the top floor's readings in real gusts, for 40 towers and tunings. It
+  was never more than 9 points off. The tests' simple player won 261 of the seeds 0 to 299.
+- **One slip:** an `a` and a later `u`, at 9,360 timings in real seasons, never cost more tenants
+  than both keeping the floor and never buying it. Without gusts, buying up to 11 floors with braces
+  and taking them back once reached at most 72% of the limit.
+- **Mixed keys:** 30 random seasons in a `Session`, with 62 returns. The coins shown always added
+  up, and slips that were taken back in one pause left no trace. A scrolled list of notices was
+  right after going back.
+
+### Bugs
+**1. A single `a` jolts a swaying tower, and can make steady tenants queasy at once.**
+- Input: `--seed 0`, Enter, and `a` at the first moment of Sep 2, Oct 2 and Nov 2. Pause as Nov 16
+  begins, and pick floor 8, which says "Steady" and 96%. Press `a`, and play on.
+- Right answer: the floor's motion changes smoothly. Rule 7 in NOTES.md says "Building never jolts
+  the tower", and README.md that "new work takes up its load over five days". Without the last `a`,
+  floor 8's next four readings are 98, 98, 95 and 90% of the limit, and it stays steady.
+- What it did: they were 129, 12, 39 and 132%, within a fifth of a second. The built program showed
+  "Queasy" and "Motion 129% of limit" on the next tick, and the floor stayed queasy for two days.
+- It happens between storms too. With `--seed 9`, make the same three purchases, and set 0.80 m and
+  brake 0 on Sep 2. An `a` four ticks before Nov 26, in a breeze, takes floor 8 from 56% to 122% in
+  one tick, and leaves it queasy for 54 ticks.
+- It's small. The rest of rule 7 speaks only of a wind without gusts, where one purchase is fine,
+  and I saw no tenant leave from the jolt alone. Of 113,476 purchases over a steady, occupied top
+  floor, about 2,000 put it over the limit within four ticks, when it would have stayed under. Most
+  of those were at brake 0, but 180 were with a pendulum that was "In tune".
+
+### For the owner to decide
+- **Should the game warn that queasy tenants leave at the month's end?** NOTES.md has the rule, but
+  the help says only that they hold their rent back, and that seasick ones leave. With `--seed 18`,
+  set brake 0 at the start, and press `a` on the 2nd of each month until there are ten floors. Floor
+  4 leaves on May 28, at 85% of the limit and under 2% of unbearable queasiness, and says that it's
+  seasick. It's rare: 4 of 5,596 notices came from tenants who were only queasy.
+- **Should retuning in a storm be able to cost tenants?** NOTES.md says only that winching far out
+  of tune "can be felt". Play `--seed 9` as the winning player in src/balance.tests does, and winch
+  from 0.82 m to 0.10 m in a pause at tick 7222, on May 17. The top floor goes from 172% to 252% in
+  three ticks, and there are six more notices within two days. Following the advice can cost one
+  too: the same player, kept at brake 0 in `--seed 3`, gets an extra notice by tightening it to 3 at
+  tick 5244, on Mar 7.
