@@ -478,3 +478,41 @@ test "a floor that's bought and taken back in one pause leaves no trace" (
   _ = slipped.take_back()
   expect slipped == plain
 }
+
+type Floors = Int where 1 <= it <= 11
+type Ticks = Int where 0 <= it <= 120
+
+// Buying floors, and taking them back, over and over. They stand for some ticks, and are then gone
+// for some.
+data Habit { floors: Floors = 1, standing: Ticks, gone: Ticks } where standing > 0
+
+// Makes whatever moves are due this many ticks into a habit.
+fn Game.follow(edit self, habit: Habit, ticks: Int) {
+  round = habit.standing + habit.gone
+  if ticks > 0 and ticks % round == habit.standing % round {
+    for _ in 0..habit.floors { @play(:take_back) }
+  }
+
+  if ticks % round == 0 {
+    for _ in 0..habit.floors { @play(:buy(:add_floor)) }
+  }
+}
+
+const may_22 = season_ticks - 7 * ticks_per_day
+
+test "a season of buying and taking back in turn runs to its end, and doesn't wreck the tower" {
+  (seed, weight, start, habit) = each(
+    (5, Pendulum { brake: 0 }, ticks_per_day, Habit { standing: 5, gone: 5 }),
+    (1, Pendulum { length: 30, brake: 0 }, 1, Habit { standing: 2, gone: 7 }),
+    (5, Pendulum { length: 30, brake: 1 }, 1, Habit { standing: 2, gone: 7 }),
+    (5, Pendulum { length: 30, brake: 2 }, 1, Habit { standing: 2, gone: 7 }),
+  )
+  var game = Game { ..Game.new(seed), pendulum: weight }
+  while not game.is_over() {
+    if start <= game.now() < may_22 { game.follow(habit, game.now() - start) }
+    game.tick()
+    expect game.real.sway.motions[..5].all(motion => motion <= comfort_limit * 250 / 100)
+  }
+
+  expect game.real.tenants.notices.all(notice => notice.tick >= 4 * ticks_per_month)
+}
