@@ -516,3 +516,16 @@ test "a season of buying and taking back in turn runs to its end, and doesn't wr
 
   expect game.real.tenants.notices.all(notice => notice.tick >= 4 * ticks_per_month)
 }
+
+test "taking back a floor and buying it again is no way to win" {
+  var game = Game.new(each(2, 7, 8))
+  while not game.is_over() {
+    if game.now() < may_22 and game.now() % 4 == 0 {
+      for move in [Move.take_back, :buy(:add_floor), :buy(:add_floor)] { game.play(move) }
+    }
+
+    game.tick()
+  }
+
+  expect not game.is_won()
+}
