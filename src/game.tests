@@ -529,3 +529,33 @@ test "taking back a floor and buying it again is no way to win" {
 
   expect not game.is_won()
 }
+
+// Whether every level of both towers reads within this much of what it does in the other game.
+fn Game.reads_like(self, other: Game, margin: Int) -> Bool {
+  [(@real.sway, other.real.sway), (@ghost.sway, other.ghost.sway)].all(((one, another)) => {
+    List
+      .filled_by(max_floors, level => one.motions[level] - another.motions[level])
+      .all(difference => difference.abs() <= margin)
+  })
+}
+
+test "a ninth floor doesn't jolt a swaying tower" {
+  (seed, weight, moment) = each(
+    (0, Pendulum {}, 2 * ticks_per_month + 15 * ticks_per_day),
+    (9, Pendulum { length: 80, brake: 0 }, 2 * ticks_per_month + 25 * ticks_per_day - 4),
+  )
+  var left_alone = Game.new(seed)
+  for tick in 0..moment {
+    if tick == ticks_per_day { left_alone.pendulum = weight }
+    if tick % ticks_per_month == ticks_per_day { left_alone.buy(:add_floor) }
+    left_alone.tick()
+  }
+
+  var built = copy left_alone
+  built.buy(:add_floor)
+  for _ in 0..4 {
+    left_alone.tick()
+    built.tick()
+    expect built.reads_like(left_alone, comfort_limit * 5 / 100)
+  }
+}
