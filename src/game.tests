@@ -559,3 +559,19 @@ test "a ninth floor doesn't jolt a swaying tower" {
     expect built.reads_like(left_alone, comfort_limit * 5 / 100)
   }
 }
+
+test "without gusts, buying and taking back floors thirty times over upsets nobody" {
+  (height, habit) = each(
+    (10, Habit { floors: 6, standing: 34, gone: 20 }),
+    (10, Habit { floors: 6, standing: 36, gone: 20 }),
+    (10, Habit { floors: 6, standing: 66, gone: 0 }),
+    (13, Habit { floors: 3, standing: 66, gone: 0 }),
+  )
+  var game = leaning(height)
+  for tick in 0..30 * (habit.standing + habit.gone) {
+    game.follow(habit, tick)
+    expect game.roughest_in(1) <= comfort_limit
+  }
+
+  expect game.real.tenants.notices == [] and game.ghost.tenants.notices == []
+}
