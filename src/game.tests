@@ -575,3 +575,97 @@ test "without gusts, buying and taking back floors thirty times over upsets nobo
 
   expect game.real.tenants.notices == [] and game.ghost.tenants.notices == []
 }
+
+// Both towers have just been set ringing by a gust, and the air is still from now on.
+fn ringing(height: Height, weight: Pendulum) -> Game {
+  gust_ends = 12 * ticks_per_day
+  var game = Game { weather: weather.one_gust(gust_ends), pendulum: weight, coins: 10_000 }
+  while game.tower.height() < height { game.buy(:add_floor) }
+  game.wait(gust_ends)
+  game
+}
+
+test "whenever floors are bought or taken back, the next readings are as they would have been" (
+  height: Height,
+  weight: Pendulum,
+  presses: List<(Bool, Floors, Ticks)>,
+) {
+  set_time_limit(120s)
+  var game = ringing(height, weight)
+  for (is_buying, floors, pause) in presses.first_items(12) {
+    var left_alone = copy game
+    for _ in 0..floors {
+      game.play(if is_buying { :buy(:add_floor) } else { :take_back })
+    }
+
+    var pressed = copy game
+    for _ in 0..4 {
+      left_alone.tick()
+      pressed.tick()
+      expect pressed.reads_like(left_alone, comfort_limit / 100)
+    }
+
+    game.wait(pause)
+  }
+}
+
+// The most that the first five floors move from the 15th day of a habit to the 20th, in the real
+// tower and in the ghost. It counts from a fiftieth of the limit, below which all is as good as
+// still.
+fn Game.ringing_after(self, before_tick: fn(edit Game, Int)) -> [Int; 2] {
+  var game = self, roughest = [0, 0]
+  for tick in 0..20 * ticks_per_day {
+    before_tick(edit game, tick)
+    game.tick()
+    if tick < 15 * ticks_per_day { continue }
+    for level in 0..5 {
+      roughest[0] = max(roughest[0], game.real.sway.motions[level])
+      roughest[1] = max(roughest[1], game.ghost.sway.motions[level])
+    }
+  }
+
+  [roughest[0] + comfort_limit / 50, roughest[1] + comfort_limit / 50]
+}
+
+test "in any rhythm, floors that come and go leave the sway much as floors that stay would" (
+  height: Height,
+  weight: Pendulum,
+  habit: Habit,
+) {
+  set_time_limit(120s)
+  start = ringing(height, weight)
+  found = start.ringing_after((edit game, tick) => game.follow(habit, tick))
+  if_kept = List.filled_by(min(habit.floors, max_floors - height) + 1, floors => {
+    start.ringing_after((edit game, tick) => {
+      while tick == 0 and game.tower.height() < height + floors { game.buy(:add_floor) }
+    })
+  })
+
+  for which in 0..2 {
+    expect if_kept.any(kept => 3 * found[which] >= 2 * kept[which])  // It isn't calmed,
+    expect if_kept.any(kept => found[which] <= 2 * kept[which])      // and it isn't fed.
+  }
+}
+
+// A habit would seldom hit the tower's rhythm by chance. So this player watches one tower, like
+// someone who pushes a swing, and has the floors stand while it's thrown downwind, some ticks late.
+test "without gusts, floors that come and go in time with the sway upset nobody" (
+  height: Height,
+  weight: Pendulum,
+  floors: Floors,
+  watches_ghost: Bool,
+  delay: Ticks,
+) {
+  set_time_limit(120s)
+  var game = Game { ..leaning(height), pendulum: weight }, seen = List.filled(delay + 2, 0.0)
+  for tick in 0..3 * ticks_per_month {
+    seen.push((if watches_ghost { game.ghost } else { game.real }).sway.offsets[4])
+    is_thrown = seen[tick + 2] - seen[tick + 1] > seen[tick + 1] - seen[tick]
+
+    // The floors come off every six days in any case, or they'd be let.
+    wanted = height + if is_thrown and tick % (6 * ticks_per_day) > 0 { floors } else { 0 }
+    while game.tower.height() < min(wanted, max_floors) { game.buy(:add_floor) }
+    while game.tower.height() > wanted { _ = game.take_back() }
+    expect game.roughest_in(1) <= comfort_limit
+  }
+}

@@ -4,6 +4,12 @@ pub fn rising_to(speed: F64, rise_ticks: Int) -> Weather {
   Weather { ..Weather.new(1), winds: Frozen.of(winds) }
 }
 
+// A season of still air, but for a gust that lasts for a second and ends at this tick.
+pub fn one_gust(end: Int) -> Weather {
+  winds = List.filled_by(season_ticks, tick => if end - 20 <= tick < end { 25.0 } else { 0.0 })
+  Weather { ..Weather.new(1), winds: Frozen.of(winds) }
+}
+
 test "a seed always gives the same season, and another gives another" {
   expect Weather.new(7) == Weather.new(7)
   expect Weather.new(7).winds != Weather.new(8).winds
