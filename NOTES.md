@@ -14,7 +14,8 @@
 4. Each occupied floor pays its rent once a month, in whole coins, and only while it feels steady.
 5. I pay just the price shown, never go into debt, and lose nothing when a purchase is refused.
 6. Tuning matters: a tuned pendulum calms the tower, and every floor or brace changes its rhythm.
-7. Building never jolts the tower: without gusts, nothing that I buy or take back upsets a tenant.
+7. Building never jolts the tower, whether it's still or swaying. Without gusts, nothing that I buy
+   or take back upsets a tenant, however often I do it.
 8. No single `q` loses a season that's still being played, whatever the terminal's size.
 9. A floor that counts down to its letting has tenants by the season's end, so long as it stays
    steady and I keep it. One that says "Too late to let" never gets any, unless I go back.
@@ -25,6 +26,8 @@
 13. Taking back a floor returns just what I paid for it and its braces, and only once.
 14. A floor that's bought and taken back in the same pause leaves the season exactly as if I'd never
     bought it.
+15. No pressing of `a` and `u`, in any rhythm and with any cable and brake, makes the sway run away
+    or stops the game. Nor is it a substitute for tuning and bracing.
 
 ## Other rules
 - A game is one season, and is won by ending it with 16 occupied floors.
@@ -52,14 +55,15 @@
 - A new floor whose tenants have already left can be taken back. Their rent and their notice stay.
 - A floor that's bought in place of one taken back starts afresh, with no braces or queasiness, 7
   days to wait and ten to be taken back. But it pays no rent for a month that the old one paid for.
-- A floor that's taken back lets go of the one below gradually, over 5 days. The pendulum moves down
-  to the new roof, and swings on as it was.
+- A new floor takes up its weight and its wind gradually, over ten days, and the pendulum moves up
+  to it as gradually. One that's taken back sheds them in the same way, and the rest of the tower
+  feels it until then. A floor that comes and goes counts for the share of the time that it stands.
 - From the start of May 22, a new floor couldn't be let in time, so none is sold. The refusal says
   so whatever the coins, unless the tower is topped out. Braces are sold to the end.
 - A player who's short of coins is reminded that rent is due on the 1st, but not from May 1 on, even
   by a refusal that's still showing from April.
-- A new brace takes up its load gradually over 5 days, and a new floor its wind. The dashboard and
-  the news give the rhythm that the tower will have by then.
+- A brace takes up its load gradually over 5 days, and sheds it likewise. The dashboard and the news
+  give the rhythm that the tower will have once all its work has settled.
 - Retuning is free and immediate, so winching far out of tune in a storm can be felt. The cable runs
   from 0.1 to 5 m, and winching never adds energy to the swing.
 - The ghost gets every floor and brace. It has tenants of its own, whose rent is only a comparison.

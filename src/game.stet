@@ -4,11 +4,10 @@ import ./floor { Floor }
 import ./pendulum { Adjustment, Pendulum }
 import ./sway { Motion, Sway }
 import ./tenants { Tenants }
-import ./tower { Braces, Level, Tower, max_braces, max_floors }
+import ./tower { Braces, Level, Tower, max_braces, max_floors, new_floor_ticks }
 import ./weather { Weather, storm_count }
 
 const starting_coins = 30
-const ticks_to_take_back = 10 * ticks_per_day
 
 pub type Work = add_floor | stiffen(Level)
 
@@ -75,11 +74,13 @@ pub type Game {
   // No storm is blamed before it arrives, except that the first answers for the opening calm.
   claim @real.tenants.blame_only_first(max(@arrivals.size, 1))
   claim @ghost.tenants.blame_only_first(max(@arrivals.size, 1))
-  // No move changes a gust or the clock, and only taking back a floor touches either tower's sway.
+  // No move changes a gust, the clock, either tower's sway, or the loads that it sways under.
   claim every pub method { identical(@weather, old @weather) }
   claim every pub method except [tick] { @ticks_played == old @ticks_played }
-  claim every pub method except [tick, take_back] {
-    identical(@real.sway, old @real.sway) and identical(@ghost.sway, old @ghost.sway)
+  claim every pub method except [tick] {
+    identical(@real.sway, old @real.sway)
+      and identical(@ghost.sway, old @ghost.sway)
+      and identical(@tower.loads, old @tower.loads)
   }
   // Nor does any move change the log.
   claim every pub method except [tick] {
@@ -174,7 +175,7 @@ pub fn Game.tick(edit self) {
   claim @coins - old @coins == @real.tenants.rent_paid - old @real.tenants.rent_paid
 
   // Time lets new work settle. It builds nothing, retunes nothing, and stops when the season ends.
-  claim if not (old self).is_over() { @tower == (old @tower).settled() }
+  claim if not (old self).is_over() { identical(@tower, (old @tower).settled()) }
   claim @tower.braces == old @tower.braces and @pendulum == old @pendulum
   claim if (old self).is_over() { identical(self, old self) }
 
@@ -221,7 +222,7 @@ fn Building.after(
   }
 
   // Nothing else moves the tower, or adds to its rent or its notices.
-  claim identical(result.sway, @sway.blown(built, weight, season.wind(tick)))
+  claim identical(result.sway, @sway.blown(built.loads, weight, season.wind(tick)))
   claim result.tenants == @tenants.lived(result.sway.motions, season.storm_responsible(tick), tick)
 
   // The answering storm's worst motion rises to this tick's highest reading, and no other changes.
@@ -235,7 +236,7 @@ fn Building.after(
 
   responsible = season.storm_responsible(tick)
   var next = self
-  next.sway.blow(built, weight, season.wind(tick))
+  next.sway.blow(built.loads, weight, season.wind(tick))
   next.tenants.live(next.sway.motions, responsible, tick)
   next.worst_motions[responsible] =
     max(next.worst_motions[responsible], next.sway.highest_reading(built))
@@ -363,13 +364,13 @@ pub fn Game.take_back(edit self) -> Int {
       and @bought_at == (old @bought_at)[..kept - 5]
   }
 
-  // Nobody is turned out, no rent or notice is lost, and no other floor is moved.
+  // Nobody is turned out, and no rent or notice is lost.
   claim @real.keeps_everyone_in(old @real) and @ghost.keeps_everyone_in(old @ghost)
   claim @pendulum == old @pendulum
 
   if @is_over() { fail Refusal.season_over }
   bought = @bought_at.last() else fail Refusal.no_new_floor
-  if @now() - bought >= ticks_to_take_back { fail Refusal.no_new_floor }
+  if @now() - bought >= new_floor_ticks { fail Refusal.no_new_floor }
 
   // A floor can be let before it's ten days old, and only its motion may drive tenants out.
   top = @tower.height() - 1
@@ -379,13 +380,6 @@ pub fn Game.take_back(edit self) -> Int {
   var refund = floor_price(top)
   for braces_before in 0..@tower.braces[top] { refund += brace_price(braces_before) }
   @coins += refund
-
-  // A floor that was bought at this very moment has never moved apart from the roof.
-  if bought < @now() {
-    @real.sway.remove_floor(@tower)
-    @ghost.sway.remove_floor(@tower)
-  }
-
   @tower.remove_floor()
   @real.tenants.remove_floor()
   @ghost.tenants.remove_floor()
@@ -430,7 +424,7 @@ spec fn Building.keeps_everyone_in(self, earlier: Building) -> Bool {
     and @tenants.notices == earlier.tenants.notices
     and every level, home in earlier.tenants.floors {
       if level < @tenants.floors.size {
-        @tenants.floors[level] == home and @sway.moves_like(earlier.sway, level)
+        @tenants.floors[level] == home
       } else {
         not home.is_occupied()
       }

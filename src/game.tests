@@ -147,7 +147,7 @@ test "building in mid-sway doesn't stop either tower" {
   game.wait(15 * ticks_per_day)
   before = game
   game.buy(each(Work.add_floor, :stiffen(0)))
-  expect before.real.sway.roof_offset() != 0.0 and before.ghost.sway.roof_offset() != 0.0
+  expect before.real.sway.offsets[4] != 0.0 and before.ghost.sway.offsets[4] != 0.0
   expect game.real.sway == before.real.sway and game.ghost.sway == before.ghost.sway
 }
 
@@ -232,28 +232,30 @@ test "without gusts, taking back eleven floors in one pause upsets nobody" {
   expect game.roughest_in(10 * ticks_per_day) <= comfort_limit
 }
 
-test "five days after floors are taken back, the tower leans as if they'd never been built" {
+test "ten days after floors are taken back, the tower leans as if they'd never been built" {
   var game = leaning(5), left_alone = copy game
   game.build_and_regret(8, 7 * ticks_per_day)
-  game.wait(5 * ticks_per_day)
-  left_alone.wait(12 * ticks_per_day)
+  game.wait(10 * ticks_per_day)
+  left_alone.wait(17 * ticks_per_day)
   expect game.tower == left_alone.tower
   for (tried, plain) in [(game.real, left_alone.real), (game.ghost, left_alone.ghost)] {
-    expect (tried.sway.roof_offset() / plain.sway.roof_offset() - 1.0).abs() < 0.02
+    expect (tried.sway.offsets[4] / plain.sway.offsets[4] - 1.0).abs() < 0.02
   }
 }
 
-test "new work settles in five days, and is then as good as old" {
-  work = each(Work.add_floor, :stiffen(2))
+test "a floor settles in ten days and a brace in five, and each is then as good as old" {
+  (work, days) = each((Work.add_floor, 10), (Work.stiffen(2), 5))
   var late = leaning(8), early = leaning(8, bought_first: [work])
   late.buy(work)
-  late.wait(5 * ticks_per_day - 1)
-  early.wait(5 * ticks_per_day - 1)
+  late.wait(days * ticks_per_day - 1)
+  early.wait(days * ticks_per_day - 1)
   expect late.tower != early.tower
   late.tick()
   early.tick()
   expect late.tower == early.tower
-  expect (late.real.sway.roof_offset() / early.real.sway.roof_offset() - 1.0).abs() < 0.01
+  expect (
+    late.real.sway.roof_offset(late.tower) / early.real.sway.roof_offset(early.tower) - 1.0
+  ).abs() < 0.01
 }
 
 test "two players who build alike have the same ghost, however they tune" (
@@ -380,7 +382,9 @@ test "a floor returns what it and its braces cost, and only once" {
   }
 
   expect game.take_back() fails :no_new_floor
-  expect game.tower == Tower.new() and game.coins == 10_000 + 35
+  expect game.coins == 10_000 + 35
+  game.wait(10 * ticks_per_day)
+  expect game.tower == Tower.new()
 }
 
 // Season 5, with floors up to this height just bought on this day of it.
@@ -398,7 +402,7 @@ fn Game.expect_refusal(edit self, reason: Refusal) {
 }
 
 test "a floor that's too shaky to let can be taken back until it's ten days old" {
-  var game = built_on(8, 16)
+  var game = built_on(12, 16)
   game.wait(10 * ticks_per_day - 1)
   var in_time = copy game
   expect in_time.take_back() == 80
@@ -416,14 +420,14 @@ test "a floor can't be taken back once tenants have moved in" {
 }
 
 test "the ghost's tenants can't be turned out either" {
-  var game = built_on(12, 8)
+  var game = built_on(12, 10)
   game.wait(10 * ticks_per_day - 1)
-  expect not game.real.tenants.floors[7].is_occupied()
-  game.expect_refusal(:has_ghost_tenants(7))
+  expect not game.real.tenants.floors[9].is_occupied()
+  game.expect_refusal(:has_ghost_tenants(9))
 }
 
 test "a floor whose tenants paid and left can be taken back, but not charged again that month" {
-  var game = built_on(2 * 28, 10)
+  var game = built_on(2 * 28 + 1, 10)
   game.wait(10 * ticks_per_day - 1)
   before = game
   expect before.real.tenants.floors[9].has_paid(2)

@@ -1,7 +1,7 @@
 import ./calendar { season_ticks }
 import ./floor { Floor }
 import ./game { Game }
-import ./tower { Level, Tower, max_braces, max_floors, settling_ticks, starting_floors }
+import ./tower { Level, Tower, max_braces, max_floors, new_floor_ticks, starting_floors }
 
 pub type Height = Int where starting_floors <= it <= max_floors
 
@@ -14,7 +14,7 @@ pub fn tower_of(height: Height, braced: [Level] = []) -> Tower {
     if level < height and built.braces[level] < max_braces { built.stiffen(level) }
   }
 
-  for _ in 0..settling_ticks { built.settle() }
+  for _ in 0..new_floor_ticks { built.settle() }
   built
 }
 

@@ -109,12 +109,12 @@ fn Site.draw_building(self, edit frame: Frame, building: Building, braces: [Brac
 
 fn Site.draw_penthouse(self, edit frame: Frame, season: Game) {
   moving = season.real.sway
-  column = (@wall(moving.roof_offset()) + 4).floor_div(8)
+  column = (@wall(moving.roof_offset(season.tower)) + 4).floor_div(8)
   top = @row(season.tower.height() - 1) - penthouse_rows
   inside = @width - 2
   frame.put(column, top, "╭{"─".repeat(inside)}╮", paint.style(paint.mist, @sky.paint(top)))
 
-  swing = (moving.weight_offset - moving.roof_offset()) * @columns_per_meter
+  swing = moving.swing_offset(season.tower.loads) * @columns_per_meter
   for at, line in penthouse.picture(season.pendulum, eased(swing, widest_swing), inside) {
     row = top + 1 + at
     frame.put(column, row, "│{line}│", paint.style(paint.mist, @sky.paint(row)))

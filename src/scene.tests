@@ -131,7 +131,7 @@ test "the penthouse rides on the real roof, and the weight swings inside it" {
 
     weight = lines[top + 2][left + 1..].find_where(mark => mark != ' ') else never
     moving = season.real.sway
-    swings.push(Sighting { meters: moving.weight_offset - moving.roof_offset(), drawn: weight })
+    swings.push(Sighting { meters: moving.weight_offset - moving.offsets[4], drawn: weight })
   }
 
   expect is_one_scale(swings) and swings.any(swing => swing.drawn != swings[0].drawn)

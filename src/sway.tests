@@ -3,7 +3,7 @@ import ./helpers { Height, tower_of }
 
 fn after_gust(built: Tower, weight: Pendulum?) -> Sway {
   var moving = Sway.new()
-  for _ in 0..20 { moving.blow(built, weight, 25.0) }
+  for _ in 0..20 { moving.blow(built.loads, weight, 25.0) }
   moving
 }
 
@@ -11,7 +11,7 @@ fn after_gust(built: Tower, weight: Pendulum?) -> Sway {
 fn ringing(built: Tower, weight: Pendulum?) -> Int {
   var moving = after_gust(built, weight), total = 0
   for _ in 0..400 {
-    moving.blow(built, weight, 0.0)
+    moving.blow(built.loads, weight, 0.0)
     total += moving.motions[built.height() - 1]
   }
 
@@ -19,11 +19,11 @@ fn ringing(built: Tower, weight: Pendulum?) -> Int {
 }
 
 fn Sway.energy(self, built: Tower, weight: Pendulum) -> F64 {
-  lift = (@weight_offset - @roof_offset()).powi(2) / (2.0 * weight.meters())
+  lift = (@weight_offset - @roof_offset(built)).powi(2) / (2.0 * weight.meters())
   var total = pendulum.mass * (@weight_speed.powi(2) / 2.0 + gravity * lift), below = 0.0
   for level in 0..built.height() {
     total += @speeds[level].powi(2) / 2.0
-    total += built.stiffness(level) * (@offsets[level] - below).powi(2) / 2.0
+    total += built.loads.stiffnesses[level] * (@offsets[level] - below).powi(2) / 2.0
     below = @offsets[level]
   }
 
@@ -34,9 +34,9 @@ test "a tower rings at its stated rhythm" (height: Height, braced: List<Level>) 
   built = tower_of(height, braced)
   var moving = after_gust(built, none), crossings = List<Int>()
   for tick in 0..1600 {
-    was_left = moving.roof_offset() < 0.0
-    moving.blow(built, none, 0.0)
-    if was_left and moving.roof_offset() >= 0.0 { crossings.push(tick) }
+    was_left = moving.roof_offset(built) < 0.0
+    moving.blow(built.loads, none, 0.0)
+    if was_left and moving.roof_offset(built) >= 0.0 { crossings.push(tick) }
   }
 
   period = F64(crossings[15] - crossings[5]) * calendar.tick_time.float_seconds() / 10.0
@@ -51,7 +51,7 @@ test "in still air, no setting feeds the sway" (
   built = tower_of(height, braced)
   var moving = after_gust(built, weight)
   at_first = moving.energy(built, weight)
-  for _ in 0..400 { moving.blow(built, weight, 0.0) }
+  for _ in 0..400 { moving.blow(built.loads, weight, 0.0) }
   expect moving.energy(built, weight) < at_first
 }
 
@@ -61,7 +61,7 @@ test "a steady wind bends a tower as far with a pendulum as without" {
   weight: Pendulum? = each(none, some(Pendulum {}), some(Pendulum { length: 500, brake: 0 }))
   var moving = Sway.new(), mean = [0.0; max_floors]
   for _ in 0..4000 {
-    moving.blow(built, weight, wind)
+    moving.blow(built.loads, weight, wind)
     for level in 0..max_floors { mean[level] += moving.offsets[level] / 4000.0 }
   }
 
@@ -71,7 +71,7 @@ test "a steady wind bends a tower as far with a pendulum as without" {
 
   var lean = 0.0
   for level in 0..built.height() {
-    lean += pushes[level..].sum() / built.stiffness(level)
+    lean += pushes[level..].sum() / built.loads.stiffnesses[level]
     expect (mean[level] / lean - 1.0).abs() < 0.01
   }
 }
@@ -80,9 +80,9 @@ test "a steady wind bends a tower as far with a pendulum as without" {
 test "each recorder reads its own floor's acceleration, in millionths of gravity" {
   built = tower_of(12)
   var moving = after_gust(built, none), widest = [0.0; max_floors], roughest = [0; max_floors]
-  for _ in 0..1200 { moving.blow(built, none, 0.0) }  // The quicker shivers die away.
+  for _ in 0..1200 { moving.blow(built.loads, none, 0.0) }  // The quicker shivers die away.
   for _ in 0..60 {
-    moving.blow(built, none, 0.0)
+    moving.blow(built.loads, none, 0.0)
     for level in 0..12 {
       widest[level] = max(widest[level], moving.offsets[level].abs())
       roughest[level] = max(roughest[level], moving.motions[level])
@@ -101,7 +101,7 @@ test "the stiffest and the softest towers settle at every extreme of the pendulu
   weight = Pendulum { length: each(10, 500), brake: each(0, 10) }
   var moving = after_gust(built, weight)
   at_first = moving.energy(built, weight)
-  for _ in 0..2000 { moving.blow(built, weight, 0.0) }
+  for _ in 0..2000 { moving.blow(built.loads, weight, 0.0) }
   expect moving.energy(built, weight) < at_first / 2.0
 }
 
@@ -109,7 +109,7 @@ test "no turn of the winch adds energy" (height: Height, before: Pendulum, after
   built = tower_of(height)
   var moving = after_gust(built, before)
   at_first = moving.energy(built, before)
-  moving.winch_to(after.meters())
+  moving.winch_to(built.loads, after.meters())
   expect moving.energy(built, after) <= at_first * (1.0 + 1e-12)  // for rounding
 }
 
@@ -133,42 +133,42 @@ test "winching in time with the swing can't pump up the sway" {
   var moving = after_gust(built, long)
   at_first = moving.energy(built, long)
   for _ in 0..2000 {
-    is_returning = (moving.weight_offset - moving.roof_offset())
+    is_returning = (moving.weight_offset - moving.roof_offset(built))
         * (moving.weight_speed - moving.speeds[11])
       < 0.0
     weight = if is_returning { Pendulum { ..long, length: pendulum.min_length } } else { long }
-    moving.blow(built, weight, 0.0)
+    moving.blow(built.loads, weight, 0.0)
   }
 
   expect moving.energy(built, long) < at_first
 }
 
-test "when a floor comes off in mid-sway, the weight keeps its swing and the roof its pull" {
-  var moving = after_gust(tower_of(8), Pendulum {})
-  before = moving
-  moving.remove_floor(tower_of(8))
-  expect moving.offsets[..7] == before.offsets[..7] and moving.speeds[..7] == before.speeds[..7]
-  expect moving.roof_offset() == moving.offsets[6] and moving.offsets[7] == moving.offsets[6]
-  expect leftover_pull(moving.leftovers, 6) == before.story_pull(tower_of(8), 7)
+test "as floors come off in mid-sway, the weight keeps its swing, and ends up on the new roof" {
+  var built = tower_of(5), moving = after_gust(built, Pendulum {})
+  for _ in 0..3 { built.add_floor() }
+  for tick in 0..7 * calendar.ticks_per_day + tower.new_floor_ticks {
+    while tick == 7 * calendar.ticks_per_day and built.height() > 5 { built.remove_floor() }
+    moving.blow(built.loads, Pendulum {}, 25.0)
+    swing = moving.swing_offset(built.loads)
+    built.settle()
+    expect (moving.swing_offset(built.loads) - swing).abs() < 0.0002
+  }
 
-  var unchanged = copy before
-  expect (moving.swing(Pendulum {}, 6) - unchanged.swing(Pendulum {}, 7)).abs() < 1e-12
+  expect moving.swing_offset(built.loads) == moving.weight_offset - moving.offsets[4]
 }
 
 // By pausing, a player can add floors while the roof is fastest, and take them back as it turns.
-// Without the leftover pull, that would feed the sway until it ran away.
+// If their mass came and went at once, that would feed the sway until it ran away.
 test "building and taking back in time with the sway can't pump it up" {
   height = each(6, 16)
   var built = tower_of(5), moving = after_gust(built, none), roughest = [0, 0]
   for tick in 0..2000 {
     speed = moving.speeds[4]
-    moving.blow(built, none, 0.0)
+    moving.blow(built.loads, none, 0.0)
+    built.settle()
     roughest[tick / 1000] = max(roughest[tick / 1000], moving.highest_reading(built))
     if speed * moving.speeds[4] < 0.0 {
-      while built.height() > 5 {
-        moving.remove_floor(built)
-        built.remove_floor()
-      }
+      while built.height() > 5 { built.remove_floor() }
     } else if moving.speeds[4].abs() < speed.abs() {
       while built.height() < height { built.add_floor() }
     }

@@ -4,6 +4,7 @@
 // and the story under it share a level, which counts from 0. Masses are measured in floors.
 import math { tau }
 import ./calendar { ticks_per_day }
+import ./loads { Loads }
 
 pub const starting_floors = 5
 pub const max_floors = 16
@@ -13,8 +14,8 @@ pub const max_braces = 3
 const bare_stiffness = 400.0
 const stiffness_per_brace = 400.0
 
-// New work takes up its load over this long. All at once, it would strike the tower like a hammer.
-pub const settling_ticks = 5 * ticks_per_day
+// A floor is new for this long, and can be taken back.
+pub const new_floor_ticks = 10 * ticks_per_day
 
 // Each round shrinks the error in the shape severalfold.
 const shape_rounds = 16
@@ -22,17 +23,25 @@ const shape_rounds = 16
 pub type Level = Int where 0 <= it < max_floors
 pub type Braces = Int where 0 <= it <= max_braces
 
-// A floor or a brace that hasn't taken up its whole load yet.
-data NewWork { level: Level, ticks_left: Size = settling_ticks }
+// How long work takes to take up or shed its load. All at once, it would strike the tower like a
+// hammer. A floor has to go gently, since it can come and go in time with the sway.
+table Pace | ticks: Size {
+  brisk    | 5 * ticks_per_day
+  gentle   | new_floor_ticks
+}
+
+// A floor or a brace that's still taking up its load, or shedding it.
+data Change { level: Level, pace: Pace, ticks_left: Size, is_taken_back: Bool = false }
 
 pub type Tower {
   pub readonly braces: List<Braces>,
-  new_floors: List<NewWork> = [],
-  new_braces: List<NewWork> = [],
+  pub readonly loads: Loads,
+  floor_changes: List<Change> = [],
+  brace_changes: List<Change> = [],
 }
   claim 1 <= @braces.size <= max_floors
-  claim every work in @new_floors { work.level < @braces.size }
-  claim every work in @new_braces { work.level < @braces.size }
+  // Only time changes a load, so the sway can't tell that anything was just built or taken back.
+  claim every pub method except [settle] { identical(@loads, old @loads) }
 
 // The slowest way that a tower sways, which is the one that gusts stir up most.
 pub data Rhythm {
@@ -41,7 +50,10 @@ pub data Rhythm {
   moving_mass: F64,
 }
 
-pub fn Tower.new() -> Tower { Tower { braces: List.filled(starting_floors, 0) } }
+pub fn Tower.new() -> Tower {
+  braces: List<Braces> = List.filled(starting_floors, 0)
+  Tower { braces, loads: loads_of(braces, [], []) }
+}
 
 pub fn Tower.height(self) -> Size { @braces.size }
 
@@ -49,7 +61,7 @@ pub fn Tower.add_floor(edit self) {
   require @height() < max_floors
   claim @braces == old @braces + [0]
 
-  @new_floors.push(NewWork { level: @height() })
+  @floor_changes.push(Change.new(@height(), :gentle))
   @braces.push(0)
 }
 
@@ -58,22 +70,35 @@ pub fn Tower.remove_floor(edit self) {
   require @height() > 1
 
   top = @height() - 1
-  @new_floors.retain(work => work.level != top)
-  @new_braces.retain(work => work.level != top)
+  take_back(edit @floor_changes, Change.new(top, :gentle))
+  for _ in 0..@braces[top] { take_back(edit @brace_changes, Change.new(top, :brisk)) }
   @braces.truncate(top)
+}
+
+// Work that was bought at this very moment bears no load yet, so it just goes. Any other purchase
+// runs its course, and an opposite change follows it, so that no load ever turns sharply.
+fn take_back(edit changes: List<Change>, just_bought: Change) {
+  claim if (old changes).last() == just_bought { changes == (old changes)[..old changes.size - 1] }
+
+  if changes.find_last_where(change => change == just_bought) is some(at) {
+    _ = changes.remove(at)
+  } else {
+    changes.push(Change { ..just_bought, is_taken_back: true })
+  }
 }
 
 pub fn Tower.stiffen(edit self, level: Level) {
   require level < @height(), @braces[level] < max_braces
 
-  @new_braces.push(NewWork { level })
+  @brace_changes.push(Change.new(level, :brisk))
   @braces[level] += 1
 }
 
-// Lets new work take up one more tick's worth of its load.
+// Lets each change take up or shed one more tick's worth of its load.
 pub fn Tower.settle(edit self) {
-  @new_floors = a_tick_later(@new_floors)
-  @new_braces = a_tick_later(@new_braces)
+  @floor_changes = a_tick_later(@floor_changes)
+  @brace_changes = a_tick_later(@brace_changes)
+  @loads = loads_of(@braces, @floor_changes, @brace_changes)
 }
 
 // `settle` in a form that a claim can call.
@@ -83,35 +108,51 @@ pub fn Tower.settled(self) -> Tower {
   next
 }
 
-fn a_tick_later(works: [NewWork]) -> List<NewWork> {
-  works.filter_map(work => {
-    if work.ticks_left > 1 { NewWork { ..work, ticks_left: work.ticks_left - 1 } } else { none }
+fn a_tick_later(changes: [Change]) -> List<Change> {
+  changes.filter_map(change => {
+    if change.ticks_left > 1 {
+      Change { ..change, ticks_left: change.ticks_left - 1 }
+    } else {
+      none
+    }
   })
 }
 
-// How much of a level's new work bears no load yet.
-fn slack(works: [NewWork], level: Size) -> F64 {
-  works.sum(work => if work.level == level { unsettled(work.ticks_left) } else { 0.0 })
+// What's standing, less the part of each change that's still to come.
+fn loads_of(braces: [Braces], floor_changes: [Change], brace_changes: [Change]) -> Loads {
+  var shares = [0.0; max_floors], stiffnesses = [bare_stiffness; max_floors]
+  for level, count in braces {
+    shares[level] = 1.0
+    stiffnesses[level] = settled_stiffness(count)
+  }
+
+  for change in floor_changes { shares[change.level] -= change.still_to_come() }
+  for change in brace_changes {
+    stiffnesses[change.level] -= stiffness_per_brace * change.still_to_come()
+  }
+
+  Loads.new(shares, stiffnesses)
 }
 
-// How much of a change is still to come. It goes from 1 to 0, slowly at both ends, since even a
+fn Change.new(level: Level, pace: Pace) -> Change { Change { level, pace, ticks_left: pace.ticks } }
+
+// This goes from 1 to 0, or from -1 if the work is taken back. It's slow at both ends, since even a
 // sudden start or stop would be felt.
-pub fn unsettled(ticks_left: Size) -> F64 {
-  left = F64(ticks_left) / F64(settling_ticks)
-  left * left * (3.0 - 2.0 * left)
+//
+// The gentle curve is the integral of a Blackman window. So a load is a weighted average of what
+// stood there in the last ten days, which keeps about a thousandth of any rhythm that a tower
+// or its pendulum can ring at. A shorter or a plainer curve lets through enough to rock the tower.
+fn Change.still_to_come(self) -> F64 {
+  left = F64(@ticks_left) / F64(@pace.ticks)
+  part = match @pace {
+    :brisk => left * left * (3.0 - 2.0 * left)
+    :gentle => left - (0.5 * (tau * left).sin() - 0.04 * (2.0 * tau * left).sin()) / (0.42 * tau)
+  }
+
+  if @is_taken_back { -part } else { part }
 }
 
-// The share of its wind that a floor catches now.
-pub fn Tower.cladding(self, level: Size) -> F64 { 1.0 - slack(@new_floors, level) }
-
-// How stiff a story is now.
-pub fn Tower.stiffness(self, level: Size) -> F64 {
-  @settled_stiffness(level) - stiffness_per_brace * slack(@new_braces, level)
-}
-
-fn Tower.settled_stiffness(self, level: Size) -> F64 {
-  bare_stiffness + stiffness_per_brace * F64(@braces[level])
-}
+fn settled_stiffness(braces: Braces) -> F64 { bare_stiffness + stiffness_per_brace * F64(braces) }
 
 // This is the rhythm once new work has settled, so the player can retune for it straight away.
 //
@@ -132,7 +173,7 @@ pub fn Tower.rhythm(self) -> Rhythm {
 fn Tower.bend(self, loads: [F64]) -> List<F64> {
   var offsets = List<F64>(), load_above = loads.sum(), offset = 0.0
   for level, load in loads {
-    offset += load_above / @settled_stiffness(level)
+    offset += load_above / settled_stiffness(@braces[level])
     offsets.push(offset)
     load_above -= load
   }

@@ -6,8 +6,8 @@ import ./tower { Level, Tower }
 fn simulated_sway(built: Tower, weight: Pendulum?) -> F64 {
   var moving = Sway.new(), power = 0.0
   for tick in 0..20_000 {  // With the brake off, it rings for many minutes.
-    moving.blow(built, weight, if tick == 0 { 30.0 } else { 0.0 })
-    power += moving.roof_offset().powi(2)
+    moving.blow(built.loads, weight, if tick == 0 { 30.0 } else { 0.0 })
+    power += moving.roof_offset(built).powi(2)
   }
 
   power.sqrt()

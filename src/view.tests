@@ -542,7 +542,7 @@ test "the log is empty until the first storm arrives, and closes like the notice
 
 test "the summary opens a log of all ten storms" {
   var screen = overbuilt()
-  expect screen.has_line("Your tower 4 7 381 ") and screen.has_line("Ghost tower 3 8 373 ")
+  expect screen.has_line("Your tower 4 7 381 ") and screen.has_line("Ghost tower 2 9 366 ")
   expect not screen.has_line("chances used")
   _ = screen.press("l")
   lines = screen.log_lines()
@@ -551,8 +551,8 @@ test "the summary opens a log of all ten storms" {
   expect lines.size == 10
   expect lines[0] == "Alf Sep 8 5 0.40 m 6 61% 131% 0 0"
   expect lines[4] == "Enid Dec 26 5 0.40 m 6 88% 87% 0 0"
-  expect lines[8] == "Igor Apr 14 11 0.40 m 6 311% 354% 7 8"
-  expect lines[9] == "Juno May 10 11 0.40 m 6 174% 369% 0 0"
+  expect lines[8] == "Igor Apr 14 11 0.40 m 6 298% 377% 7 9"
+  expect lines[9] == "Juno May 10 11 0.40 m 6 165% 384% 0 0"
   expect screen.storms_drawn(style => style.bold and style.color is :red) == ["Igor"]
   expect screen.press("\r").contains("Season 5 is over")
 }
@@ -659,7 +659,7 @@ test "three chances can be spent, and each undoes the keys pressed after the las
   expect screen.has_line("Nov 23 5/6 occupied 90 coins")
   screen.skip_to(december_10)
   expect screen.press("l").contains("135 coins")
-  expect screen.log_lines()[3] == "Dagmar Nov 28 6 0.40 m 6 72% 145% 0 0 65%"
+  expect screen.log_lines()[3] == "Dagmar Nov 28 6 0.40 m 6 72% 135% 0 0 65%"
 
   _ = screen.press("by")
   expect screen.has_line("Nov 23 5/5 occupied 135 coins") and screen.has_line("Stiffen 1 (0/3)")
@@ -738,18 +738,18 @@ test "the same moves give the same season again, and a longer cable saves it" {
   _ = screen.press("\r")
 
   screen.retry_igor("a".repeat(7))
-  expect screen.has_line("Your tower 4 7 381 ") and screen.has_line("Ghost tower 3 8 373 ")
+  expect screen.has_line("Your tower 4 7 381 ") and screen.has_line("Ghost tower 2 9 366 ")
   expect screen.has_line("Second chances used: 1 of 3")
   _ = screen.press("l")
-  expect screen.log_lines() == first[..8] + ["{first[8]} 311%", "{first[9]} 174%"]
+  expect screen.log_lines() == first[..8] + ["{first[8]} 298%", "{first[9]} 165%"]
   _ = screen.press("\r")
 
   screen.retry_igor("a".repeat(7) + right.repeat(40))
-  expect screen.has_line("Your tower 11 0 465 ") and screen.has_line("Ghost tower 3 8 373 ")
+  expect screen.has_line("Your tower 11 0 465 ") and screen.has_line("Ghost tower 2 9 366 ")
   expect screen.has_line("Second chances used: 2 of 3")
   _ = screen.press("l")
-  expect screen.log_lines()[8] == "Igor Apr 14 11 1.50 m 6 175% 354% 0 8 311%"
-  expect screen.log_lines()[9] == "Juno May 10 11 1.50 m 6 203% 369% 0 0 174%"
+  expect screen.log_lines()[8] == "Igor Apr 14 11 1.50 m 6 175% 377% 0 9 298%"
+  expect screen.log_lines()[9] == "Juno May 10 11 1.50 m 6 203% 384% 0 0 165%"
   expect screen.storms_drawn(style => style.bold or style.color is :red).is_empty()
 }
 
@@ -835,15 +835,15 @@ test "u says why a new floor with tenants stays" {
   expect screen.news_after("u") == "Floor 6 has tenants, so it can't be taken back."
   expect screen.has_line("6/6 occupied 35 coins")
 
-  // With so short a cable, my new floor is too shaky to let, but the ghost's isn't.
+  // With so short a cable and no brake, my new floor is too shaky to let, but the ghost's isn't.
   screen = paused_at(0)
-  _ = screen.press(left.repeat(15))
-  screen.skip_to(moment(0, 11))
+  _ = screen.press(left.repeat(15) + "-".repeat(6))
+  screen.skip_to(moment(1, 12))
   _ = screen.press("a")
-  screen.skip_to(moment(0, 21) - 1)
+  screen.skip_to(moment(1, 22) - 1)
   expect screen.news_after("u")
     == "Floor 6 has tenants in the ghost tower, so it can't be taken back."
-  expect screen.has_line("/6 occupied 25 coins")
+  expect screen.has_line("/6 occupied 60 coins")
 }
 
 test "after going back, a floor can be taken back as it could the first time" {
