@@ -673,3 +673,24 @@ test "without gusts, floors that come and go in time with the sway upset nobody"
     expect game.roughest_in(1) <= comfort_limit
   }
 }
+
+// Takes back every floor above this height and buys it again, which is how to get rid of braces.
+fn Game.rebuild_above(edit self, height: Height, braces: Braces) {
+  top = @tower.height()
+  while @tower.height() > height { _ = @take_back() }
+  while @tower.height() < top {
+    @buy(:add_floor)
+    for _ in 0..braces { @buy(:stiffen(@tower.height() - 1)) }
+  }
+}
+
+test "without gusts, rebuilding eleven floors with braces and without, in turn, upsets nobody" {
+  var game = Game { ..leaning(5), pendulum: Pendulum { length: 250, brake: 0 } }
+  while game.tower.height() < max_floors { game.buy(:add_floor) }
+  for _ in 0..100 {
+    game.rebuild_above(5, braces: 3)
+    expect game.roughest_in(16) <= comfort_limit
+    game.rebuild_above(5, braces: 0)
+    expect game.roughest_in(38) <= comfort_limit
+  }
+}
