@@ -1,4 +1,4 @@
-import ./tower { Tower }
+import ./tower { Braces, Tower }
 
 type Pause = Int where 0 <= it <= 200
 
@@ -47,4 +47,34 @@ test "each level's force goes into its own mass and the two grips on it" (
       grip_above = grip
     }
   })
+}
+
+// Two of these last five seconds at most. Nothing rings as slowly, even on the longest cable.
+type HalfSwing = Int where 1 <= it <= 50
+
+// Floor 6 is rebuilt at the start of each half of a round, with that many braces, or else left off.
+test "no load follows what comes and goes at a rhythm that the tower could ring at" (
+  halves: [(HalfSwing, Braces?); 2],
+) {
+  var built = Tower.new(), shares = List<F64>(), stiffnesses = List<F64>()
+  while shares.size < 3 * tower.new_floor_ticks {
+    for (ticks, braces) in halves {
+      if built.height() == 6 { built.remove_floor() }
+      if braces is some(count) {
+        built.add_floor()
+        for _ in 0..count { built.stiffen(5) }
+      }
+
+      for _ in 0..ticks {
+        built.settle()
+        shares.push(built.loads.shares[5])
+        stiffnesses.push(built.loads.stiffnesses[5] / built.loads.stiffnesses[0])
+      }
+    }
+  }
+
+  for values in [shares, stiffnesses] {
+    later = values[tower.new_floor_ticks..]
+    expect later.all(value => (value - later[0]).abs() < 0.01)
+  }
 }
