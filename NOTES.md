@@ -62,7 +62,8 @@
   so whatever the coins, unless the tower is topped out. Braces are sold to the end.
 - A player who's short of coins is reminded that rent is due on the 1st, but not from May 1 on, even
   by a refusal that's still showing from April.
-- A brace takes up its load gradually over 5 days, and sheds it likewise. The dashboard and the news
+- A brace takes up its load gradually over 5 days. On the story of a floor that's less than ten days
+  old it takes ten, and as long to shed it, since it can be taken back. The dashboard and the news
   give the rhythm that the tower will have once all its work has settled.
 - Retuning is free and immediate, so winching far out of tune in a storm can be felt. The cable runs
   from 0.1 to 5 m, and winching never adds energy to the swing.

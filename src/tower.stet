@@ -24,7 +24,7 @@ pub type Level = Int where 0 <= it < max_floors
 pub type Braces = Int where 0 <= it <= max_braces
 
 // How long work takes to take up or shed its load. All at once, it would strike the tower like a
-// hammer. A floor has to go gently, since it can come and go in time with the sway.
+// hammer. What can be taken back has to go gently, since it can come and go in time with the sway.
 table Pace | ticks: Size {
   brisk    | 5 * ticks_per_day
   gentle   | new_floor_ticks
@@ -65,13 +65,14 @@ pub fn Tower.add_floor(edit self) {
   @braces.push(0)
 }
 
-// Its story goes with it, and so do any braces there.
+// Its story goes with it, and so do any braces there. It's meant for a floor that's still new.
 pub fn Tower.remove_floor(edit self) {
   require @height() > 1
 
   top = @height() - 1
-  take_back(edit @floor_changes, Change.new(top, :gentle))
-  for _ in 0..@braces[top] { take_back(edit @brace_changes, Change.new(top, :brisk)) }
+  just_bought = Change.new(top, :gentle)
+  take_back(edit @floor_changes, just_bought)
+  for _ in 0..@braces[top] { take_back(edit @brace_changes, just_bought) }
   @braces.truncate(top)
 }
 
@@ -90,7 +91,8 @@ fn take_back(edit changes: List<Change>, just_bought: Change) {
 pub fn Tower.stiffen(edit self, level: Level) {
   require level < @height(), @braces[level] < max_braces
 
-  @brace_changes.push(Change.new(level, :brisk))
+  is_new_story = @floor_changes.any(change => change.level == level)
+  @brace_changes.push(Change.new(level, if is_new_story { :gentle } else { :brisk }))
   @braces[level] += 1
 }
 

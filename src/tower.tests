@@ -36,3 +36,15 @@ test "the rhythm counts new work in full" {
   built.add_floor()
   expect built.rhythm() == tower_of(9, [0]).rhythm()
 }
+
+test "a brace sets in five days, or in ten if its floor could still be taken back" {
+  (floor_age, days) = each((0, 10), (10 * ticks_per_day - 1, 10), (10 * ticks_per_day, 5))
+  var built = Tower.new()
+  built.add_floor()
+  for _ in 0..floor_age { built.settle() }
+  built.stiffen(5)
+  for _ in 0..days * ticks_per_day - 1 { built.settle() }
+  expect built.loads != tower_of(6, [5]).loads
+  built.settle()
+  expect built == tower_of(6, [5])
+}
