@@ -892,3 +892,17 @@ test "u still works from May 22, but not on the summary" {
   summary = screen.text()
   expect screen.press("u") == summary
 }
+
+const next_season_question = "Start the next season? You can still go back in this one."
+
+test "a stray Enter after the log asks first, and the lost season can still be saved" {
+  var screen = paused_at(season_ticks)
+  expect screen.has_line("5/5 occupied 345 coins")
+  expect screen.has_line("Your tower 5 0 315 ") and screen.has_line("Ghost tower 5 0 315 ")
+  before = screen.app
+  _ = screen.press("l")
+  expect screen.log_lines()[9] == "Juno May 10 5 0.40 m 6 72% 108% 0 0"
+  expect screen.press("\r\r\r").contains(next_season_question) and screen.app.seed == 5
+  expect screen.press(each("n", "\x1b")).contains("Season 5 is over") and screen.app == before
+  expect screen.news_after("lby") == "Back to May 5. 2 second chances left."
+}
