@@ -906,3 +906,33 @@ test "a stray Enter after the log asks first, and the lost season can still be s
   expect screen.press(each("n", "\x1b")).contains("Season 5 is over") and screen.app == before
   expect screen.news_after("lby") == "Back to May 5. 2 second chances left."
 }
+
+// Season 5 at its summary, after going back to before Juno this many times.
+fn lost(returns: Int) -> Screen {
+  var screen = paused_at(season_ticks)
+  for _ in 0..returns {
+    _ = screen.press("lby")
+    screen.skip_to(season_ticks)
+  }
+
+  screen
+}
+
+type Returns = Int where 0 <= it < 3
+
+// Enter comes after every stray input too, so that it meets each page that they can open.
+test "while a chance is left, only y to the question starts the next season" (
+  returns: Returns,
+  strays: List<Input>,
+) {
+  set_time_limit(120s)
+  var screen = lost(returns)
+  for stray in strays.first_items(20) {
+    for input in [stray, :press(:enter)] {
+      was_asked = screen.text().contains(next_season_question)
+      screen.receive(input)
+      expect (screen.app.seed != 5) == (was_asked and input is :press(:yes))
+      if screen.session.has_quit() or not screen.app.game.is_over() { return }
+    }
+  }
+}
