@@ -28,6 +28,7 @@
     bought it.
 15. No pressing of `a` and `u`, in any rhythm and with any cable and brake, makes the sway run away
     or stops the game. Nor is it a substitute for tuning and bracing.
+16. Enter alone never drops a lost season that has a second chance left.
 
 ## Other rules
 - A game is one season, and is won by ending it with 16 occupied floors.
@@ -93,5 +94,8 @@
   shows that as "Last try" once it arrives again.
 - Going back doesn't affect winning, but the summary counts the chances used, if any. A replay or
   the next season starts with three chances, an empty log and no last tries.
-- `q` treats the log and its question like the notices. In a small terminal they wait, and nothing
-  answers the question.
+- If I didn't win and have a chance left, Enter on the summary asks "Start the next season? You can
+  still go back in this one." `y` starts it, `n` or Esc returns to the summary, and Enter does
+  nothing. Otherwise Enter starts the next season at once. `r` never asks.
+- `q` treats the log, its question and the next season's like the notices. In a small terminal they
+  wait, and nothing answers either question.

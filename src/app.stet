@@ -17,6 +17,7 @@ pub type Page =
   | notices
   | log(picked: StormId, was_refused: Bool)
   | confirm_going_back(StormId)
+  | confirm_next_season
   | confirm_quit
   | summary
 
@@ -36,6 +37,21 @@ pub fn App.new(seed: u32) -> App { App { seed, game: Game.new(seed) } }
 pub fn App.next_season(self) -> App { App { ..App.new(@seed +% 1), page: none } }
 
 pub fn App.same_season(self) -> App { App { ..App.new(@seed), page: none } }
+
+// Moves on from the summary, but asks first if the season could still be saved.
+pub fn App.ask_for_next_season(edit self) {
+  claim if not (old @game).is_won() and (old @chances).left() > 0 {
+    identical(self, App { ..old self, page: :confirm_next_season })
+  } else {
+    @seed == old @seed +% 1 and @game.now() == 0 and @page is none
+  }
+
+  if @game.is_won() or @chances.left() == 0 {
+    self = @next_season()
+  } else {
+    @page = :confirm_next_season
+  }
+}
 
 pub fn App.close_page(edit self) {
   @page = if @game.is_over() { :summary } else { none }

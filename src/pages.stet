@@ -39,6 +39,7 @@ pub fn show(edit app: App, page: Page) {
     :notices => notices(edit app)
     :log(picked, was_refused) => log(edit app, picked, was_refused)
     :confirm_going_back(storm) => confirm_going_back(edit app, storm)
+    :confirm_next_season => confirm_next_season(edit app)
     :confirm_quit => confirm_quit(edit app)
     :summary => summary(edit app)
   }
@@ -115,6 +116,16 @@ fn confirm_going_back(edit app: App, storm: StormId) {
   })
 }
 
+fn confirm_next_season(edit app: App) {
+  box("Next season", 62, "y next season   n return to the summary", () => {
+    ui.label("Start the next season? You can still go back in this one.", align: :center)
+
+    if ui.is_pressed(:char('y')) { app = app.next_season() }
+    if ui.is_pressed(:char('n')) or ui.is_pressed(:escape) { app.close_page() }
+    if ui.is_pressed(:char('q')) { app.page = :confirm_quit }
+  })
+}
+
 fn confirm_quit(edit app: App) {
   box("Quit?", 40, "y quit   n keep playing", () => {
     ui.label("This tower won't be saved.", align: :center)
@@ -147,7 +158,7 @@ fn summary(edit app: App) {
       ui.label("Second chances used: {app.chances.used} of {chances.per_season}")
     }
 
-    if ui.is_pressed(:enter) { app = app.next_season() }
+    if ui.is_pressed(:enter) { app.ask_for_next_season() }
     if ui.is_pressed(:char('r')) { app = app.same_season() }
     if ui.is_pressed(:char('n')) { app.page = :notices }
     if ui.is_pressed(:char('l')) { app.open_log() }

@@ -118,7 +118,7 @@ test "once the season is over, q in a small terminal quits at once" {
   var screen = started()
   screen.skip_to(season_ticks)
   expect screen.text().contains("Season 1 is over")
-  _ = screen.press(each("", "n", "nq", "l", "lq", "lb"))  // The summary, or a page over it.
+  _ = screen.press(each("", "n", "nq", "l", "lq", "lb", "\r"))  // The summary, or a page.
   _ = screen.resize((79, 24))
   _ = screen.press("q")
   expect screen.session.has_quit()
@@ -200,7 +200,7 @@ test "the season ends with a summary, from which another can be played" {
   screen.neglect(notices: 1000)
   expect screen.text().contains("Season 1 is over") and screen.text().contains("The tower stopped")
   expect screen.press("n\r").contains("Season 1 is over")
-  (key, seed) = each(("r", 1), ("\r", 2))
+  (key, seed) = each(("r", 1), ("\ry", 2))
   _ = screen.press(key)
   expect screen.app.game == App.new(u32(seed)).game and screen.app.page is none
 }
@@ -756,7 +756,7 @@ test "the same moves give the same season again, and a longer cable saves it" {
 test "a replay or the next season has three chances, an empty log and no last tries" {
   var screen = overbuilt()
   screen.retry_igor("")
-  expect screen.press(each("r", "\r") + "l").contains("No storm has arrived yet.")
+  expect screen.press(each("r", "\ry") + "l").contains("No storm has arrived yet.")
   expect screen.has_line("Second chances left: 3")
   screen.skip_to(season_ticks)
   expect screen.has_line("is over") and not screen.has_line("chances used")
@@ -935,4 +935,40 @@ test "while a chance is left, only y to the question starts the next season" (
       if screen.session.has_quit() or not screen.app.game.is_over() { return }
     }
   }
+}
+
+test "the next season's question waits in a small terminal, and y then starts it afresh" {
+  var screen = lost(returns: each(0, 2))
+  _ = screen.press("\r")
+  _ = screen.resize((79, 24))
+  expect screen.press(each("y", "n", "\x1b")).trim() == size_message
+  expect screen.resize((80, 24)).contains(next_season_question)
+  _ = screen.press("y")
+  expect screen.app == App { ..App.new(6), page: none }
+  expect screen.press("l").contains("No storm has arrived yet.")
+  expect screen.has_line("Second chances left: 3")
+}
+
+test "q replaces the next season's question, and other keys leave it open" {
+  var screen = lost(returns: 0)
+  asked = screen.press("\r")
+  expect screen.has_line("y next season n return to the summary")
+  expect screen.press("\r rlbau") == asked
+  expect screen.press("q").contains("Quit?") and not screen.text().contains("Start the next")
+  expect screen.press("n").contains("Season 5 is over") and not screen.session.has_quit()
+}
+
+test "with no chances left, Enter starts the next season at once" {
+  var screen = lost(returns: 3)
+  expect screen.has_line("Second chances used: 3 of 3")
+  _ = screen.press("\r")
+  expect screen.app == App { ..App.new(6), page: none }
+}
+
+test "after a win, Enter starts the next season at once" {
+  var screen = Screen { app: App.new(0) }
+  screen.app.game = Player { retunes: true, braces_per_floor: 3 }.play(0)
+  expect screen.press("\r").contains("You win") and screen.app.chances.left() == 3
+  _ = screen.press("\r")
+  expect screen.app == App { ..App.new(1), page: none }
 }
