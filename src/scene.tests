@@ -173,3 +173,18 @@ test "the penthouse shows the cable that's been let out" {
     expect rows[at].contains("│{line}│")
   }
 }
+
+test "the penthouse stands on the new roof, while floors that were taken back still lean above it" {
+  var season = Game.new(5)
+  while season.now() < season.weather.storms[8].start { season.tick() }
+  for _ in 0..6 { season.buy(:add_floor) }
+  for _ in 0..200 { season.tick() }
+  for _ in 0..6 { _ = season.take_back() }
+  for _ in 0..60 {
+    season.tick()
+    lines = picture(season).lines().map(line => line.char_list())
+    top = lines.first_where(line => line.has('╭')) else panic("there's no penthouse")
+    left = top.find('╭') else never
+    expect (8 * left - floors_seen(season, 46)[4][0].wall).abs() <= 4
+  }
+}
