@@ -1,11 +1,7 @@
 # Notes
 
 ## Open questions
-- May `u` turn tenants out? It's meant to work for ten days, but a steady floor is let after seven,
-  and rules 2 and 3 say that tenants leave only because of motion, with a notice that names a storm.
-  Here those rules win: `u` is refused while the floor has tenants in either tower. So in calm
-  weather there are only seven days to take a floor back. To get all ten, either those rules need an
-  exception (and an answer on who keeps the rent), or a new floor has to stand empty for ten days.
+None.
 
 ## Rules that must always hold
 1. My tower and the ghost always get the same gusts, and only the pendulum sets them apart.
@@ -50,6 +46,7 @@
 - `u` takes the top floor and its story's braces off both towers, if it was bought less than ten
   days (300 ticks) ago. The first five floors never go, and nothing else can be sold back. It works
   during a pause and from May 22, but not under a page or in a small terminal, and spends no chance.
+- `u` never turns tenants out, in either tower. So in calm weather there are only seven days for it.
 - The news is then "Floor 6 is taken back. You get 53 coins." If that story was picked, the new top
   one is. With no such floor, it's "There's no new floor to take back." If the floor is new enough
   but has tenants, the refusal says so, and says if they're only the ghost's.
@@ -66,8 +63,8 @@
 - A brace takes up its load gradually over 5 days. On the story of a floor that's less than ten days
   old it takes ten, and as long to shed it, since it can be taken back. The dashboard and the news
   give the rhythm that the tower will have once all its work has settled.
-- Retuning is free and immediate, so winching far out of tune in a storm can be felt. The cable runs
-  from 0.1 to 5 m, and winching never adds energy to the swing.
+- Retuning is free and immediate, so in a storm it can cost tenants. The cable runs from 0.1 to 5 m,
+  and winching never adds energy to the swing.
 - The ghost gets every floor and brace. It has tenants of its own, whose rent is only a comparison.
 - The sway is drawn much larger than life, and to the same scale for both towers.
 - The clock stops while a page is open or the terminal is too small. Building and tuning still work

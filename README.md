@@ -31,24 +31,26 @@ takes a week to let, so the last day to buy one is May 21.
 
 If you didn't mean to buy a floor, `u` takes it back, and returns what you paid for it and its
 braces. You have ten days, but only until tenants move in, in your tower or the ghost. In calm
-weather that's a week.
+weather that's a week. A floor takes up its load over ten days, as do any braces that its story gets
+in that time, and sheds it as slowly. So one that comes and goes just weighs on the tower for the
+share of the time that it stands.
 
 The storm log shows what you had when each storm arrived, how hard it shook each tower, and how many
 tenants it drove out. Three times a season, even after the end, you can go back to five days before
-one of those storms. Everything since is undone, and the log shows how your last try compares.
+one of those storms. Everything since is undone, and the log shows how your last try compares. If
+you lose with a chance left, Enter on the summary asks before it starts the next season.
 
 ## What's proved
 The proofs are about the game's state, and stop short of the screen and the keys. Buying and
 retuning are proved never to crash. Taking back a floor, going back and a tick (one step of the
 clock) aren't, so the rules below hold only when those finish.
 
-Nothing is proved about how hard the towers sway after a move. In fact, buying and taking back a
-floor over and over can drive tenants out, and with a loose brake it can crash the game. See
-[REVIEWS.md](REVIEWS.md).
+Nothing is proved about how hard the towers sway in the days after a move.
 
 - **The two towers.** They start alike, and have the same floors and braces. In each tick they get
-  the same wind, and it pushes each floor of both equally. The pendulum acts only by its pull on the
-  roof. No move changes the weather. A purchase doesn't move either tower at that instant.
+  the same wind, and it pushes each floor of both equally. The pendulum acts only by its pull at the
+  top of the tower. No move changes the weather. Buying or taking back doesn't move either tower, or
+  change the loads that they sway under in the next tick.
 - **Motion.** Each floor's recorder reads that floor's own change of speed. The floor is steady just
   when its lingering peak is within a hundredth of gravity and no queasiness is left.
 - **Leaving.** Whether a floor's tenants pay or leave depends on no other floor's motion. They leave
@@ -73,9 +75,8 @@ floor over and over can drive tenants out, and with a loose brake it can crash t
   and never when their wait would outlast the season. Braces are sold to the end.
 - **Taking back** works just when the season is in play, and the top floor was bought less than ten
   days ago and is empty in both towers. A refusal changes nothing. Otherwise the floor and its
-  braces go, and the player gets back just their price, once. Nobody is turned out, no rent or
-  notice is lost, and no other floor moves at that instant. The pendulum's settings, the clock and
-  the log stay as they are.
+  braces go, and the player gets back just their price, once. Nobody is turned out, and no rent or
+  notice is lost. The pendulum's settings, the clock and the log stay as they are.
 - **After taking back,** a floor that's bought in its place owes no rent for a month that the old
   one paid. Buying a floor, bracing its story and taking it back restores the whole game exactly, if
   no tick or other move comes between.
@@ -91,15 +92,19 @@ floor over and over can drive tenants out, and with a loose brake it can crash t
   motion as its last try, and the other last tries stay. It's only tested that the interface plays
   every tick in the way that makes those saves.
 - **Winning** takes the whole season, and tenants on all 16 of the player's own floors.
+- **Asking for the next season** only opens the question if this one wasn't won and a chance is
+  left. Otherwise the next one starts. It's only tested that Enter asks in this way.
 
 ## What's only tested
 - That the physics is true to life: the tower's rhythm, its lean in a steady wind and the recorders'
   readings against textbook formulas, and the dashboard's "typical sway" against the simulation.
 - That a tuned pendulum calms the tower, that every floor and brace changes its rhythm, and that
   neither a setting nor winching feeds the sway.
-- That building doesn't jolt the tower: new work takes up its load over five days, and in a strong
-  wind without gusts, no purchase upsets anyone. Nor does taking floors back once, since their pull
-  fades over five days. Doing it over and over can, as said above.
+- That building doesn't jolt the tower, whether it's still or swaying: a floor's load comes and goes
+  over ten days, and the pendulum moves smoothly to the new roof. In a strong wind without gusts, no
+  run of buying and taking back upsets anyone, even in time with the sway.
+- That no rhythm of `a` and `u` makes the sway run away, or calms it much more than keeping some of
+  those floors or never buying them would.
 - That the opening breeze alone upsets nobody.
 - That a floor which is taken back in the same pause leaves no trace when you also retune or brace
   other stories in between, or buy several. The news and the picked story after `u` are tested too.
@@ -119,6 +124,7 @@ floor over and over can drive tenants out, and with a loose brake it can crash t
 - That a season with returns ends exactly like one in which only the kept moves were made.
 - That only `b` and then `y` goes back, what the screen shows afterward, and that a new season has
   three chances again.
+- That Enter alone never drops a lost season with a chance left, whatever page is open.
 - That the log's page shows the recorded figures, and that reading it changes nothing.
 
 That a floor's motion fits in the game's numbers is checked at run time. If it doesn't, the clock
