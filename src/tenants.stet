@@ -63,6 +63,11 @@ pub fn Tenants.live(edit self, motions: [Motion; max_floors], storm: StormId, ti
   claim @rent_paid == old @rent_paid + rent_from(old @floors, motions, storm, tick, @floors.size)
   claim @notices == old @notices + notices_from(old @floors, motions, storm, tick, @floors.size)
 
+  // No storm after this one gains any blame.
+  claim every count in storm + 1..storm_count + 1 {
+    if (old self).blame_only_first(count) { @blame_only_first(count) }
+  }
+
   for level in 0..@floors.size {
     // So far, only the floors below this one have paid.
     invariant @rent_paid == old @rent_paid + rent_from(old @floors, motions, storm, tick, level)
