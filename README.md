@@ -100,6 +100,8 @@ Nothing is proved about how hard the towers sway in the days after a move.
   readings against textbook formulas, and the dashboard's "typical sway" against the simulation.
 - That a tuned pendulum calms the tower, that every floor and brace changes its rhythm, and that
   neither a setting nor winching feeds the sway.
+- That the loads which a tower sways under are those of what's built, and how a floor moves while it
+  bears only part of its load.
 - That building doesn't jolt the tower, whether it's still or swaying: a floor's load comes and goes
   over ten days, and the pendulum moves smoothly to the new roof. In a strong wind without gusts, no
   run of buying and taking back upsets anyone, even in time with the sway.
