@@ -38,7 +38,7 @@ test "the season runs as if only the moves that were kept had been made" (
 ) {
   set_time_limit(120s)
   var season = Game.new(seed), chances = Chances.new(), kept = List<(Int, Move)>()
-  moments = season.weather.storms.map(storm => storm.start - 150)
+  return_ticks = season.weather.storms.map(storm => storm.start - 150)
   for step in steps.first_items(40) {
     match step {
       :make(move) => if not season.is_over() {
@@ -47,14 +47,14 @@ test "the season runs as if only the moves that were kept had been made" (
       }
       :wait(ticks) => chances.wait_until(edit season, season.now() + ticks)
       :wait_for_return_tick => {
-        next = moments.first_where(moment => moment > season.now()) else season_ticks
+        next = return_ticks.first_where(tick => tick > season.now()) else season_ticks
         chances.wait_until(edit season, next)
       }
       :go_back(storm) => if chances.left() > 0 {
         chances.wait_until(edit season, season.weather.storms[storm].start)
         chances.go_back(edit season, storm)
-        kept.retain(((at, _)) => at < moments[storm])
-        expect season == replayed(seed, kept, moments[storm])
+        kept.retain(((at, _)) => at < return_ticks[storm])
+        expect season == replayed(seed, kept, return_ticks[storm])
       }
     }
   }

@@ -1,5 +1,5 @@
 import ./floor { Floor }
-import ./helpers { after_stillness }
+import ./helpers { after_stillness, moment }
 import ./pendulum { Adjustment }
 import ./tower { max_floors }
 
@@ -89,7 +89,7 @@ test "the latest notices are the player's own, newest first" {
 }
 
 test "a notice is listed with the storm that it blames, even if a later one is blowing" {
-  (season, notice) = (Weather.new(1), Notice { level: 6, storm: 2, tick: 2640 })
+  (season, notice) = (Weather.new(1), Notice { level: 6, storm: 2, tick: moment("Dec 5") })
   expect season.storm_responsible(notice.tick) == 3
   var session = ui.Session.new((width, 1))
   frame = session.render((edit provider) => with ui.View = edit provider {

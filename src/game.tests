@@ -1,5 +1,5 @@
 import ./calendar { ticks_per_month }
-import ./helpers { Height, after_stillness }
+import ./helpers { Height, after_stillness, moment }
 import ./recorder { comfort_limit, unbearable }
 
 type Move = buy(Work) | take_back | adjust(Adjustment)
@@ -90,7 +90,7 @@ test "from May 22 a floor is refused as too late, with or without coins, unless 
   (height, reason) = each((5, Refusal.too_late_to_let), (15, :too_late_to_let), (16, :topped_out))
   while game.tower.height() < height { game.buy(:add_floor) }
   game.coins = each(0, 10_000)
-  game.ticks_played = each(season_ticks - 7 * ticks_per_day, season_ticks - 1)
+  game.ticks_played = each(moment("May 22"), season_ticks - 1)
   before = game
   expect game.buy(:add_floor) fails (reason)
   expect game == before
@@ -144,7 +144,7 @@ test "retuning changes the real tower and not the ghost" {
 
 test "building in mid-sway doesn't stop either tower" {
   var game = Game { ..Game.new(1), coins: 100 }
-  game.wait(15 * ticks_per_day)
+  game.wait(moment("Sep 16"))
   before = game
   game.buy(each(Work.add_floor, :stiffen(0)))
   expect before.real.sway.offsets[4] != 0.0 and before.ghost.sway.offsets[4] != 0.0
@@ -153,7 +153,7 @@ test "building in mid-sway doesn't stop either tower" {
 
 test "a brace that's bought in a gust doesn't drive anyone out" {
   var left_alone = Game.new(1)
-  left_alone.wait(18 * ticks_per_day)
+  left_alone.wait(moment("Sep 19"))
   expect left_alone.weather.wind(left_alone.now()) > 25.0
   var braced = copy left_alone
   braced.buy(:stiffen(0))
@@ -387,10 +387,10 @@ test "a floor returns what it and its braces cost, and only once" {
   expect game.tower == Tower.new()
 }
 
-// Season 5, with floors up to this height just bought on this day of it.
-fn built_on(day: Int, height: Height) -> Game {
+// Season 5, with floors up to this height just bought at this tick.
+fn built_at(tick: Int, height: Height) -> Game {
   var game = Game { ..Game.new(5), coins: 10_000 }
-  game.wait(day * ticks_per_day)
+  game.wait(tick)
   while game.tower.height() < height { game.buy(:add_floor) }
   game
 }
@@ -402,7 +402,7 @@ fn Game.expect_refusal(edit self, reason: Refusal) {
 }
 
 test "a floor that's too shaky to let can be taken back until it's ten days old" {
-  var game = built_on(12, 16)
+  var game = built_at(moment("Sep 13"), 16)
   game.wait(10 * ticks_per_day - 1)
   var in_time = copy game
   expect in_time.take_back() == 80
@@ -411,7 +411,7 @@ test "a floor that's too shaky to let can be taken back until it's ten days old"
 }
 
 test "a floor can't be taken back once tenants have moved in" {
-  var game = built_on(1, 6)
+  var game = built_at(moment("Sep 2"), 6)
   game.wait(7 * ticks_per_day)
   var in_time = copy game
   expect in_time.take_back() == 40
@@ -420,14 +420,14 @@ test "a floor can't be taken back once tenants have moved in" {
 }
 
 test "the ghost's tenants can't be turned out either" {
-  var game = built_on(12, 10)
+  var game = built_at(moment("Sep 13"), 10)
   game.wait(10 * ticks_per_day - 1)
   expect not game.real.tenants.floors[9].is_occupied()
   game.expect_refusal(:has_ghost_tenants(9))
 }
 
 test "a floor whose tenants paid and left can be taken back, but not charged again that month" {
-  var game = built_on(2 * 28 + 1, 10)
+  var game = built_at(moment("Nov 2"), 10)
   game.wait(10 * ticks_per_day - 1)
   before = game
   expect before.real.tenants.floors[9].has_paid(2)
@@ -450,7 +450,7 @@ test "a floor whose tenants paid and left can be taken back, but not charged aga
 }
 
 test "a floor can be taken back until the season is over" {
-  var game = built_on(8 * 28 + 20, 6)
+  var game = built_at(moment("May 21"), 6)
   game.wait(7 * ticks_per_day)
   expect calendar.date(game.now()) == "May 28"
   var in_time = copy game
@@ -502,29 +502,27 @@ fn Game.follow(edit self, habit: Habit, ticks: Int) {
   }
 }
 
-const may_22 = season_ticks - 7 * ticks_per_day
-
 test "a season of buying and taking back in turn runs to its end, and doesn't wreck the tower" {
   (seed, weight, start, habit) = each(
-    (5, Pendulum { brake: 0 }, ticks_per_day, Habit { standing: 5, gone: 5 }),
+    (5, Pendulum { brake: 0 }, moment("Sep 2"), Habit { standing: 5, gone: 5 }),
     (1, Pendulum { length: 30, brake: 0 }, 1, Habit { standing: 2, gone: 7 }),
     (5, Pendulum { length: 30, brake: 1 }, 1, Habit { standing: 2, gone: 7 }),
     (5, Pendulum { length: 30, brake: 2 }, 1, Habit { standing: 2, gone: 7 }),
   )
   var game = Game { ..Game.new(seed), pendulum: weight }
   while not game.is_over() {
-    if start <= game.now() < may_22 { game.follow(habit, game.now() - start) }
+    if start <= game.now() < moment("May 22") { game.follow(habit, game.now() - start) }
     game.tick()
     expect game.real.sway.motions[..5].all(motion => motion <= comfort_limit * 250 / 100)
   }
 
-  expect game.real.tenants.notices.all(notice => notice.tick >= 4 * ticks_per_month)
+  expect game.real.tenants.notices.all(notice => notice.tick >= moment("Jan 1"))
 }
 
 test "taking back a floor and buying it again is no way to win" {
   var game = Game.new(each(2, 7, 8))
   while not game.is_over() {
-    if game.now() < may_22 and game.now() % 4 == 0 {
+    if game.now() < moment("May 22") and game.now() % 4 == 0 {
       for move in [Move.take_back, :buy(:add_floor), :buy(:add_floor)] { game.play(move) }
     }
 
@@ -544,13 +542,13 @@ fn Game.reads_like(self, other: Game, margin: Int) -> Bool {
 }
 
 test "a ninth floor doesn't jolt a swaying tower" {
-  (seed, weight, moment) = each(
-    (0, Pendulum {}, 2 * ticks_per_month + 15 * ticks_per_day),
-    (9, Pendulum { length: 80, brake: 0 }, 2 * ticks_per_month + 25 * ticks_per_day - 4),
+  (seed, weight, bought_at) = each(
+    (0, Pendulum {}, moment("Nov 16")),
+    (9, Pendulum { length: 80, brake: 0 }, moment("Nov 26") - 4),
   )
   var left_alone = Game.new(seed)
-  for tick in 0..moment {
-    if tick == ticks_per_day { left_alone.pendulum = weight }
+  for tick in 0..bought_at {
+    if tick == moment("Sep 2") { left_alone.pendulum = weight }
     if tick % ticks_per_month == ticks_per_day { left_alone.buy(:add_floor) }
     left_alone.tick()
   }
@@ -582,7 +580,7 @@ test "without gusts, buying and taking back floors thirty times over upsets nobo
 
 // Both towers have just been set ringing by a gust, and the air is still from now on.
 fn ringing(height: Height, weight: Pendulum) -> Game {
-  gust_ends = 12 * ticks_per_day
+  gust_ends = moment("Sep 13")
   var game = Game { weather: weather.one_gust(gust_ends), pendulum: weight, coins: 10_000 }
   while game.tower.height() < height { game.buy(:add_floor) }
   game.wait(gust_ends)

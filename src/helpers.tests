@@ -1,9 +1,19 @@
-import ./calendar { season_ticks }
+import ./calendar { season_ticks, ticks_per_day, ticks_per_month }
 import ./floor { Floor }
 import ./game { Game }
 import ./tower { Level, Tower, max_braces, max_floors, new_floor_ticks, starting_floors }
 
 pub type Height = Int where starting_floors <= it <= max_floors
+
+// The first tick of a date that's written as the screen shows it, such as "Dec 10".
+pub fn moment(date: Str) -> Int {
+  (name, some(digits)) = date.cut(' ') else panic("{date} has no day")
+  month = ["Sep", "Oct", "Nov", "Dec", "Jan", "Feb", "Mar", "Apr", "May"].find(name) else never
+  day = digits.to_int() else never
+  tick = month * ticks_per_month + (day - 1) * ticks_per_day
+  expect calendar.date(tick) == date
+  tick
+}
 
 // Builds a tower, and braces each listed story that's there and has room for another brace.
 // All of that work has settled.

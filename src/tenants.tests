@@ -1,4 +1,5 @@
-import ./calendar { ticks_per_day, ticks_per_month }
+import ./calendar { ticks_per_day }
+import ./helpers { moment }
 
 const full_rent = 5 + 6 + 7 + 8 + 9
 
@@ -52,7 +53,7 @@ test "tenants who had no steady moment all month leave without paying" {
   var house = House {}
   house.shake(20, 4, 10_100, storm: 1)
   house.shake(8, 4, 10_100, storm: 2)
-  expect house.roll.notices == [Notice { level: 4, storm: 1, tick: ticks_per_month - 1 }]
+  expect house.roll.notices == [Notice { level: 4, storm: 1, tick: moment("Oct 1") - 1 }]
   expect house.roll.rent_paid == full_rent - 9
 }
 

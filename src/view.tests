@@ -1,7 +1,7 @@
 import ./balance { Player }
-import ./calendar { season_ticks, ticks_per_day, ticks_per_month }
+import ./calendar { season_ticks, ticks_per_day }
 import ./game { Building, Game, Work }
-import ./helpers { tower_of }
+import ./helpers { moment, tower_of }
 import ./pendulum { Adjustment, Pendulum }
 
 const up = "\x1b[A"
@@ -329,7 +329,7 @@ table key_for(action: Action) -> Str {
 test "each key makes its one move in the game, and nothing else does" (actions: List<Action>) {
   set_time_limit(120s)
   var screen = started()
-  for _ in 0..ticks_per_month + 1 { screen.app.advance() }  // Two months' rent is in.
+  screen.skip_to(moment("Oct 1") + 1)  // Two months' rent is in.
   var model = Model { game: screen.app.game }
   for action in actions.first_items(20) {
     model.act(action)
@@ -400,9 +400,6 @@ test "at any size, only q and then y ends a season that's being played" (inputs:
   }
 }
 
-const first_of_april = 7 * ticks_per_month
-const first_of_may = 8 * ticks_per_month
-
 // Season 5, left alone until this tick and then paused.
 fn paused_at(tick: Int) -> Screen {
   var screen = Screen { app: App.new(5) }
@@ -413,7 +410,7 @@ fn paused_at(tick: Int) -> Screen {
 }
 
 test "a floor that's bought at the last moment of May 21 is let at the season's last" {
-  var screen = paused_at(first_of_may + 21 * ticks_per_day - 1)
+  var screen = paused_at(moment("May 22") - 1)
   expect screen.has_line("May 21 5/5 occupied 345 coins")
   expect screen.press("a" + up.repeat(5)).contains("To let in 7 days")
   expect screen.has_line("May 21 5/6 occupied 305 coins")
@@ -424,7 +421,7 @@ test "a floor that's bought at the last moment of May 21 is let at the season's 
 }
 
 test "from May 22, braces are sold but floors aren't" {
-  var screen = paused_at(first_of_may + 21 * ticks_per_day)
+  var screen = paused_at(moment("May 22"))
   expect screen.has_line("a Add a floor --")
   expect screen.press("a").contains("It's too late to let a new floor this season.")
   expect screen.has_line("May 22 5/5 occupied 345 coins")
@@ -433,7 +430,7 @@ test "from May 22, braces are sold but floors aren't" {
 }
 
 test "a floor that's abandoned in April is too late to let" {
-  var screen = paused_at(first_of_april + 9 * ticks_per_day)
+  var screen = paused_at(moment("Apr 10"))
   _ = screen.press("a".repeat(7) + up.repeat(10))
   while not screen.app.game.real.tenants.notices.any(notice => notice.level == 10) {
     screen.app.advance()
@@ -445,7 +442,7 @@ test "a floor that's abandoned in April is too late to let" {
 
 test "a floor that's too shaky to let is too late once it can't recover in time" {
   var screen = started()
-  while screen.app.game.now() < season_ticks - ticks_per_day {
+  while screen.app.game.now() < moment("May 28") {
     screen.app.game.buy(:add_floor) catch _ {}
     screen.app.advance()
   }
@@ -458,17 +455,13 @@ test "a floor that's too shaky to let is too late once it can't recover in time"
 fn Screen.news(edit self) -> Text { @text().lines()[22].trim() }
 
 test "a player who's short is told of rent day in April, but not in May" {
-  (first, title, news) = each(
-    (
-      first_of_april,
-      "Apr 10 5/11 occupied 10 coins",
-      "You're 54 coins short. Rent is due on the 1st.",
-    ),
-    (first_of_may, "May 10 5/11 occupied 45 coins", "You're 19 coins short."),
+  (date, coins, news) = each(
+    ("Apr 10", 10, "You're 54 coins short. Rent is due on the 1st."),
+    ("May 10", 45, "You're 19 coins short."),
   )
-  var screen = paused_at(first + 9 * ticks_per_day)
+  var screen = paused_at(moment(date))
   _ = screen.press("a".repeat(7))
-  expect screen.has_line(title) and screen.news() == news
+  expect screen.has_line("{date} 5/11 occupied {coins} coins") and screen.news() == news
 }
 
 // Returns whether the news says that the player is short, and checks how it goes on.
@@ -488,11 +481,11 @@ test "the news promises a rent day just while there's one to come" {
     while not app.game.is_over() {
       if app.game.now() % ticks_between_sprees == 0 {
         // If bracing began sooner, there'd be no braces left to buy in May.
-        stories = if app.game.now() < 6 * ticks_per_month { 0 } else { app.game.tower.height() }
+        stories = if app.game.now() < moment("Mar 1") { 0 } else { app.game.tower.height() }
         for work in List.filled_by(stories, level => Work.stiffen(level)) + [:add_floor] {
           app.buy(work)
           if check_shortfall(app) {
-            refused.add((work is :add_floor, app.game.now() >= first_of_may))
+            refused.add((work is :add_floor, app.game.now() >= moment("May 1")))
           }
         }
       }
@@ -520,12 +513,9 @@ fn Screen.storms_drawn(edit self, has_style: fn(Style) -> Bool) -> List<Text> {
 
 fn Screen.picked(edit self) -> Text { @storms_drawn(style => style.reverse).join(", ") }
 
-const december_10 = 3 * ticks_per_month + 9 * ticks_per_day
-const april_10 = first_of_april + 9 * ticks_per_day
-
 // Season 5 at its summary, after six floors went up just before Igor.
 fn overbuilt() -> Screen {
-  var screen = paused_at(april_10)
+  var screen = paused_at(moment("Apr 10"))
   _ = screen.press("a".repeat(7) + up.repeat(10))
   screen.skip_to(season_ticks)
   screen
@@ -558,7 +548,7 @@ test "the summary opens a log of all ten storms" {
 }
 
 test "the arrows pick a line of the log, from the latest, and stop at its ends" {
-  var screen = paused_at(december_10)
+  var screen = paused_at(moment("Dec 10"))
   for (keys, storm) in [
     ("l", "Dagmar"),
     (down, "Dagmar"),
@@ -640,7 +630,7 @@ test "going back after the end puts the season in play again" {
 test "going back pauses, ends fast forward and keeps the picked story" {
   var screen = paused_at(0)
   _ = screen.press(" f" + up + up)
-  screen.skip_to(december_10)
+  screen.skip_to(moment("Dec 10"))
   storm = each(0..4)
   _ = screen.press("l" + up.repeat(3 - storm) + "by")
   _ = screen.wait(5)
@@ -651,20 +641,20 @@ test "going back pauses, ends fast forward and keeps the picked story" {
 }
 
 test "three chances can be spent, and each undoes the keys pressed after the last" {
-  var screen = paused_at(december_10)
+  var screen = paused_at(moment("Dec 10"))
   expect screen.has_line("Dec 10 5/5 occupied 170 coins")
   _ = screen.press("lby")
   expect screen.has_line("Nov 23 5/5 occupied 135 coins")
   _ = screen.press("as")
   expect screen.has_line("Nov 23 5/6 occupied 90 coins")
-  screen.skip_to(december_10)
+  screen.skip_to(moment("Dec 10"))
   expect screen.press("l").contains("135 coins")
   expect screen.log_lines()[3] == "Dagmar Nov 28 6 0.40 m 6 72% 135% 0 0 65%"
 
   _ = screen.press("by")
   expect screen.has_line("Nov 23 5/5 occupied 135 coins") and screen.has_line("Stiffen 1 (0/3)")
   expect screen.news() == "Back to Nov 23. 1 second chance left."
-  screen.skip_to(december_10)
+  screen.skip_to(moment("Dec 10"))
   expect screen.press("l").contains("170 coins")
   expect screen.log_lines()[3] == "Dagmar Nov 28 5 0.40 m 6 65% 72% 0 0 72%"
 
@@ -674,7 +664,7 @@ test "three chances can be spent, and each undoes the keys pressed after the las
   expect screen.press("l").contains("Second chances left: 0") and screen.log_lines().is_empty()
   expect screen.press("b").contains("│ No second chances left.")
   _ = screen.press("\r")
-  screen.skip_to(december_10)
+  screen.skip_to(moment("Dec 10"))
   expect not screen.press("l").contains("No second chances left.")
   expect screen.log_lines().map(line => line.last_bytes(4)).join("") == " 61% 66% 54% 65%"
   refusal = screen.press("b")
@@ -682,7 +672,7 @@ test "three chances can be spent, and each undoes the keys pressed after the las
 }
 
 test "the question waits in a small terminal, and q replaces it" {
-  var screen = paused_at(december_10)
+  var screen = paused_at(moment("Dec 10"))
   _ = screen.press(" lb")
   _ = screen.wait(5)
   _ = screen.resize((79, 24))
@@ -690,7 +680,7 @@ test "the question waits in a small terminal, and q replaces it" {
   expect screen.resize((80, 24)).contains("Go back to Nov 23, five days before Dagmar?")
   expect screen.press("q").contains("Quit?") and not screen.text().contains("Go back")
   _ = screen.press("n")
-  expect screen.app.page is none and screen.app.game.now() == december_10
+  expect screen.app.page is none and screen.app.game.now() == moment("Dec 10")
   expect screen.has_line("Dec 10 5/5 occupied 170 coins")
   expect screen.press("l").contains("Second chances left: 3")
 }
@@ -707,7 +697,7 @@ test "only b and then y goes back, three times at most" (strays: List<(u8, Input
 
   var screen = paused_at(0), is_asking = false, returns = 0
   for input in inputs {
-    if screen.app.page is none { screen.skip_to(10 * ticks_per_day) }  // Alf has arrived.
+    if screen.app.page is none { screen.skip_to(moment("Sep 11")) }  // Alf has arrived.
     (shown, before) = (screen.text(), screen.app.game.now())
     has_room = shown.contains("Pendulum in the Penthouse")
     screen.receive(input)
@@ -726,7 +716,7 @@ test "only b and then y goes back, three times at most" (strays: List<(u8, Input
 // Goes back from the summary to before Igor, presses these keys on April 10, and plays to the end.
 fn Screen.retry_igor(edit self, keys: Str) {
   _ = @press("l" + up + "by")
-  @skip_to(april_10)
+  @skip_to(moment("Apr 10"))
   _ = @press(keys)
   @skip_to(season_ticks)
 }
@@ -766,9 +756,6 @@ test "a replay or the next season has three chances, an empty log and no last tr
 
 const no_new_floor = "There's no new floor to take back."
 
-// The first moment of a day, where September is month 0.
-fn moment(month: Int, day: Int) -> Int { month * ticks_per_month + (day - 1) * ticks_per_day }
-
 // Presses these keys, and returns the news.
 fn Screen.news_after(edit self, keys: Str) -> Text {
   _ = @press(keys)
@@ -776,7 +763,7 @@ fn Screen.news_after(edit self, keys: Str) -> Text {
 }
 
 test "u takes back a new floor once, and the dashboard is as it was" {
-  var screen = paused_at(moment(0, 2))
+  var screen = paused_at(moment("Sep 2"))
   expect screen.news_after("u") == no_new_floor and screen.has_line("Sep 2 5/5 occupied 65 coins")
   before = screen.text()
   expect screen.press("a").contains("25 coins")
@@ -786,10 +773,10 @@ test "u takes back a new floor once, and the dashboard is as it was" {
 }
 
 test "the story's braces go with it, and the other stories keep theirs" {
-  var screen = paused_at(moment(0, 2))
+  var screen = paused_at(moment("Sep 2"))
   _ = screen.press("sa" + up.repeat(5) + "ss" + right)
   expect screen.has_line("5/6 occupied 7 coins")
-  screen.skip_to(moment(0, 4))
+  screen.skip_to(moment("Sep 4"))
   expect screen.news_after("u") == "Floor 6 is taken back. You get 53 coins."
   expect screen.has_line("Sep 4 5/5 occupied 60 coins") and screen.has_line("Stiffen 5 (0/3)")
   expect screen.has_line("Add a floor 40 coins") and screen.has_line("Length 0.42 m Brake 6/10")
@@ -800,7 +787,7 @@ test "the story's braces go with it, and the other stories keep theirs" {
 }
 
 test "six floors that are bought and taken back in one pause leave the season as it was" {
-  var screen = paused_at(april_10), no_moves = paused_at(season_ticks)
+  var screen = paused_at(moment("Apr 10")), no_moves = paused_at(season_ticks)
   expect screen.has_line("Apr 10 5/5 occupied 310 coins")
   _ = screen.press("a".repeat(6))
   expect screen.has_line("5/11 occupied 10 coins")
@@ -818,40 +805,40 @@ test "six floors that are bought and taken back in one pause leave the season as
 }
 
 test "a floor that's ten days old stays, even once a newer one has gone" {
-  var screen = paused_at(moment(0, 2))
+  var screen = paused_at(moment("Sep 2"))
   _ = screen.press("a")
-  screen.skip_to(moment(0, 12))
+  screen.skip_to(moment("Sep 12"))
   expect screen.news_after("u") == no_new_floor and screen.has_line("6/6 occupied 35 coins")
-  screen.skip_to(moment(1, 2))
+  screen.skip_to(moment("Oct 2"))
   expect screen.has_line("80 coins") and screen.press("a").contains("36 coins")
   expect screen.news_after("u") == "Floor 7 is taken back. You get 44 coins."
   expect screen.news_after("u") == no_new_floor and screen.has_line("6/6 occupied 80 coins")
 }
 
 test "u says why a new floor with tenants stays" {
-  var screen = paused_at(moment(0, 2))
+  var screen = paused_at(moment("Sep 2"))
   _ = screen.press("a")
-  screen.skip_to(moment(0, 10))
+  screen.skip_to(moment("Sep 10"))
   expect screen.news_after("u") == "Floor 6 has tenants, so it can't be taken back."
   expect screen.has_line("6/6 occupied 35 coins")
 
   // With so short a cable and no brake, my new floor is too shaky to let, but the ghost's isn't.
   screen = paused_at(0)
   _ = screen.press(left.repeat(15) + "-".repeat(6))
-  screen.skip_to(moment(1, 12))
+  screen.skip_to(moment("Oct 12"))
   _ = screen.press("a")
-  screen.skip_to(moment(1, 22) - 1)
+  screen.skip_to(moment("Oct 22") - 1)
   expect screen.news_after("u")
     == "Floor 6 has tenants in the ghost tower, so it can't be taken back."
   expect screen.has_line("/6 occupied 60 coins")
 }
 
 test "after going back, a floor can be taken back as it could the first time" {
-  var screen = paused_at(moment(2, 22))
+  var screen = paused_at(moment("Nov 22"))
   _ = screen.press("a")
-  screen.skip_to(moment(2, 24))
+  screen.skip_to(moment("Nov 24"))
   expect screen.news_after("u") == "Floor 6 is taken back. You get 40 coins."
-  screen.skip_to(december_10)
+  screen.skip_to(moment("Dec 10"))
   _ = screen.press("lby")
   expect screen.has_line("Nov 23 5/6 occupied 95 coins")
   _ = screen.press("u")
@@ -860,9 +847,9 @@ test "after going back, a floor can be taken back as it could the first time" {
 }
 
 test "taking back spends no chance, and a storm's line keeps its floors" {
-  var screen = paused_at(moment(2, 28))
+  var screen = paused_at(moment("Nov 28"))
   _ = screen.press("a")
-  screen.skip_to(moment(3, 1))
+  screen.skip_to(moment("Dec 1"))
   _ = screen.press("u")
   expect screen.has_line("Dec 1 5/5 occupied")
   expect screen.press("l").contains("Second chances left: 3")
@@ -870,7 +857,7 @@ test "taking back spends no chance, and a storm's line keeps its floors" {
 }
 
 test "u does nothing under a page or in a small terminal, and doesn't end a pause" {
-  var screen = paused_at(moment(0, 2))
+  var screen = paused_at(moment("Sep 2"))
   _ = screen.press("a")
   before = screen.app
   for page in ["?", "n", "l", "q"] { _ = screen.press(page + "u\x1b") }
@@ -883,9 +870,9 @@ test "u does nothing under a page or in a small terminal, and doesn't end a paus
 }
 
 test "u still works from May 22, but not on the summary" {
-  var screen = paused_at(moment(8, 21))
+  var screen = paused_at(moment("May 21"))
   _ = screen.press("aa")
-  screen.skip_to(moment(8, 22))
+  screen.skip_to(moment("May 22"))
   expect screen.news_after("u") == "Floor 7 is taken back. You get 44 coins."
   expect screen.has_line("a Add a floor --")
   screen.skip_to(season_ticks)

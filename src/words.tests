@@ -1,4 +1,5 @@
-import ./calendar { ticks_per_day, ticks_per_month }
+import ./calendar { ticks_per_day }
+import ./helpers { moment }
 import ./sway { Motion }
 
 fn shaken(home: Floor, ticks: Int, motion: Motion) -> Floor {
@@ -26,15 +27,15 @@ test "an empty floor counts down, and is only called too shaky if it is" {
 
 test "rent shows as paid for this month only, and as held back only by the queasy" {
   paid = shaken(Floor.occupied(), 1, 0)
-  expect rent_state(paid, ticks_per_month - 1) == ", paid"
-  expect rent_state(paid, ticks_per_month) == ""
-  expect rent_state(shaken(paid, 1, 20_000), ticks_per_month - 1) == ", paid"
-  expect rent_state(shaken(paid, 1, 20_000), ticks_per_month) == ", held back"
+  expect rent_state(paid, moment("Oct 1") - 1) == ", paid"
+  expect rent_state(paid, moment("Oct 1")) == ""
+  expect rent_state(shaken(paid, 1, 20_000), moment("Oct 1") - 1) == ", paid"
+  expect rent_state(shaken(paid, 1, 20_000), moment("Oct 1")) == ", held back"
   expect rent_state(shaken(Floor.just_built(), 1, 20_000), 0) == ""
 }
 
 test "a notice names the storm that it blames, even if a later one is blowing" {
-  (season, given) = (Weather.new(1), Notice { level: 6, storm: 2, tick: 2640 })
+  (season, given) = (Weather.new(1), Notice { level: 6, storm: 2, tick: moment("Dec 5") })
   expect season.storm_responsible(given.tick) == 3
   expect notice(given, season) == `Dec 5, floor 7: "Storm Cosmo made us seasick. We're leaving."`
 }
