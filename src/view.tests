@@ -3,40 +3,8 @@ import ./calendar { season_ticks, ticks_per_day }
 import ./game { Building, Game, Work }
 import ./helpers { moment, tower_of }
 import ./pendulum { Adjustment, Pendulum }
-
-const up = "\x1b[A"
-const down = "\x1b[B"
-const right = "\x1b[C"
-const left = "\x1b[D"
-
-// The game on a screen with no terminal behind it.
-type Screen { app: App = App.new(1), session: ui.Session = ui.Session.new((80, 24)) }
-
-fn Screen.frame(edit self) -> tui.Frame {
-  edit state = @app
-  @session.render((edit provider) => with ui.View = edit provider { show(edit state) })
-}
-
-fn Screen.text(edit self) -> Text { @frame().text() }
-
-fn Screen.press(edit self, keys: Str) -> Text {
-  @session.send_keys(keys)
-  @text()
-}
-
-fn Screen.wait(edit self, beats: Int) -> Text {
-  for _ in 0..beats {
-    @session.advance(calendar.tick_time)
-    _ = @text()
-  }
-
-  @text()
-}
-
-fn started() -> Screen {
-  var screen = Screen {}
-  _ = screen.press("\r")
-  screen
+import ./screen {
+  Input, Screen, down, left, lost, overbuilt, paused_at, right, size_message, started, up,
 }
 
 test "rent comes in, and buys a floor" {
@@ -69,17 +37,6 @@ test "space stops the clock, and f speeds it up" {
   expect screen.wait(ticks_per_day).contains("Sep 5 ")
 }
 
-fn Screen.resize(edit self, size: (Int, Int)) -> Text {
-  @session.resize(size)
-  @text()
-}
-
-// Plays on to this tick, or to the season's end, without buying or changing anything.
-fn Screen.skip_to(edit self, tick: Int) {
-  while @app.game.now() < tick and not @app.game.is_over() { @app.advance() }
-}
-
-const size_message = "The game is paused until the terminal is at least 80 by 24."
 const small_question = "Quit? y quit, n keep playing. This tower won't be saved."
 
 test "the game waits while the terminal is too small, and can still be quit" {
@@ -137,14 +94,6 @@ test "the price shown is the price paid" {
   expect screen.press("a").contains("Stiffen 1 (0/3)       5 coins")
   expect screen.press("s").contains("Stiffen 1 (1/3)       8 coins")
   expect screen.app.game.coins == 65 - 40 - 5
-}
-
-// Builds as fast as it can and never retunes, until this many tenants have left.
-fn Screen.neglect(edit self, notices: Size) {
-  while @app.game.real.tenants.notices.size < notices and not @app.game.is_over() {
-    @app.game.buy(:add_floor) catch _ {}
-    @app.advance()
-  }
 }
 
 test "a notice on the screen names the floor and the storm that emptied it" {
@@ -225,10 +174,6 @@ test "late rent doesn't push a notice off the screen" {
     screen.app.advance()
     expect screen.app.news is some(news) and news.text.contains("We're leaving.")
   }
-}
-
-fn Screen.has_line(edit self, wanted: Str) -> Bool {
-  @text().lines().any(line => line.words().list().join(" ").contains(wanted))
 }
 
 fn scores(building: Building) -> [Int; 3] {
@@ -356,33 +301,6 @@ test "a refused key says why, and costs nothing" {
   expect screen.app.game == before
 }
 
-type Columns = Int where 1 <= it <= 100
-type Rows = Int where 1 <= it <= 30
-type Key = quit | yes | no | escape | enter | help | build | pause | log | back
-type Input = press(Key) | resize(Columns, Rows) | restore_size | beat
-
-table bytes_for(key: Key) -> Str {
-  :quit   => "q"
-  :yes    => "y"
-  :no     => "n"
-  :escape => "\x1b"
-  :enter  => "\r"
-  :help   => "?"
-  :build  => "a"
-  :pause  => " "
-  :log    => "l"
-  :back   => "b"
-}
-
-fn Screen.receive(edit self, input: Input) {
-  _ = match input {
-    :press(key) => @press(bytes_for(key))
-    :resize(columns, rows) => @resize((columns, rows))
-    :restore_size => @resize((80, 24))
-    :beat => @wait(1)
-  }
-}
-
 test "at any size, only q and then y ends a season that's being played" (inputs: List<Input>) {
   set_time_limit(120s)
   var screen = Screen {}, is_asking = false
@@ -398,15 +316,6 @@ test "at any size, only q and then y ends a season that's being played" (inputs:
     expect (screen.app.page is :confirm_quit) == is_asking
     if was_asking { expect screen.app.game == before }
   }
-}
-
-// Season 5, left alone until this tick and then paused.
-fn paused_at(tick: Int) -> Screen {
-  var screen = Screen { app: App.new(5) }
-  _ = screen.press("\r")
-  screen.skip_to(tick)
-  _ = screen.press(" ")
-  screen
 }
 
 test "a floor that's bought at the last moment of May 21 is let at the season's last" {
@@ -452,8 +361,6 @@ test "a floor that's too shaky to let is too late once it can't recover in time"
   expect screen.has_line("Too late to let")
 }
 
-fn Screen.news(edit self) -> Text { @text().lines()[22].trim() }
-
 test "a player who's short is told of rent day in April, but not in May" {
   (date, coins, news) = each(
     ("Apr 10", 10, "You're 54 coins short. Rent is due on the 1st."),
@@ -496,29 +403,6 @@ test "the news promises a rent day just while there's one to come" {
   }
 
   expect refused.size == 4  // Floors and braces were both refused, before May and in it.
-}
-
-// The open log's lines, with one space between their cells.
-fn Screen.log_lines(edit self) -> List<Text> {
-  expect @text().contains("Storm log")
-  rows = @text().lines().filter(line => line.starts_with("│") and line.contains("%"))
-  rows.map(row => row.replace("│", "").words().list().join(" "))
-}
-
-// The storms whose lines in the open log are drawn in this way.
-fn Screen.storms_drawn(edit self, has_style: fn(Style) -> Bool) -> List<Text> {
-  runs = @frame().runs().flat_map(row => row.filter(run => has_style(run.style)))
-  runs.filter(run => run.text.contains("%")).map(run => "{run.text.trim().cut(' ').0}")
-}
-
-fn Screen.picked(edit self) -> Text { @storms_drawn(style => style.reverse).join(", ") }
-
-// Season 5 at its summary, after six floors went up just before Igor.
-fn overbuilt() -> Screen {
-  var screen = paused_at(moment("Apr 10"))
-  _ = screen.press("a".repeat(7) + up.repeat(10))
-  screen.skip_to(season_ticks)
-  screen
 }
 
 test "the log is empty until the first storm arrives, and closes like the notices" {
@@ -756,12 +640,6 @@ test "a replay or the next season has three chances, an empty log and no last tr
 
 const no_new_floor = "There's no new floor to take back."
 
-// Presses these keys, and returns the news.
-fn Screen.news_after(edit self, keys: Str) -> Text {
-  _ = @press(keys)
-  @news()
-}
-
 test "u takes back a new floor once, and the dashboard is as it was" {
   var screen = paused_at(moment("Sep 2"))
   expect screen.news_after("u") == no_new_floor and screen.has_line("Sep 2 5/5 occupied 65 coins")
@@ -892,17 +770,6 @@ test "a stray Enter after the log asks first, and the lost season can still be s
   expect screen.press("\r\r\r").contains(next_season_question) and screen.app.seed == 5
   expect screen.press(each("n", "\x1b")).contains("Season 5 is over") and screen.app == before
   expect screen.news_after("lby") == "Back to May 5. 2 second chances left."
-}
-
-// Season 5 at its summary, after going back to before Juno this many times.
-fn lost(returns: Int) -> Screen {
-  var screen = paused_at(season_ticks)
-  for _ in 0..returns {
-    _ = screen.press("lby")
-    screen.skip_to(season_ticks)
-  }
-
-  screen
 }
 
 type Returns = Int where 0 <= it < 3
