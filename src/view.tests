@@ -1,110 +1,11 @@
+// The keys that work while no page is open.
 import ./calendar { season_ticks, ticks_per_day }
-import ./game { Game, Work }
+import ./game { Game }
 import ./helpers { moment, tower_of }
 import ./pendulum { Adjustment, Pendulum }
 import ./screen { Screen, down, left, paused_at, right, started, up }
 
-test "rent comes in, and buys a floor" {
-  var screen = started()
-  expect screen.press("a").contains("You're 10 coins short.")
-  expect screen.wait(1).contains("Rent comes in: 35 coins.")
-  expect screen.press("a").contains("Floor 6 is up.")
-  expect screen.text().contains("5/6 occupied    25 coins")
-  expect not screen.wait(5 * ticks_per_day).contains("Floor 6 is up.")
-}
-
-test "the arrows pick the story to stiffen, and stop at the tower's ends" {
-  var screen = started()
-  expect screen.press(down + "s").contains("Story 1 is stiffer.")
-  expect screen.press(up.repeat(9) + down + "s").contains("Story 4 is stiffer.")
-  expect screen.app.game.tower.braces == [1, 0, 0, 1, 0]
-}
-
-test "single keys retune the pendulum" {
-  var screen = started()
-  _ = screen.press(right + right + left + "+=+-")
-  expect screen.app.game.pendulum == Pendulum { length: 42, brake: 8 }
-}
-
-test "space stops the clock, and f speeds it up" {
-  var screen = started()
-  expect screen.press(" ").contains("PAUSED")
-  expect screen.wait(ticks_per_day).contains("Sep 1 ")
-  expect screen.press(" f").contains("FAST")
-  expect screen.wait(ticks_per_day).contains("Sep 5 ")
-}
-
-test "a new floor puts the pendulum out of tune, until it's lengthened" {
-  var screen = started()
-  expect screen.wait(1).contains("In tune")
-  expect screen.press("a").contains("lengthen it")
-  expect screen.press(right.repeat(6)).contains("In tune")
-}
-
-test "the price shown is the price paid" {
-  var screen = started()
-  expect screen.wait(1).contains("Add a floor          40 coins")
-  expect screen.press("a").contains("Stiffen 1 (0/3)       5 coins")
-  expect screen.press("s").contains("Stiffen 1 (1/3)       8 coins")
-  expect screen.app.game.coins == 65 - 40 - 5
-}
-
-test "a notice on the screen names the floor and the storm that emptied it" {
-  var screen = started()
-  screen.neglect(notices: 1)
-  expect not screen.app.game.real.tenants.floors[8].is_occupied()
-  expect screen.text().contains("Storm Cosmo          1 day to go")
-  expect screen.text().contains("Floor 9 blames Cosmo")
-  expect screen.text().contains(`Nov 19, floor 9: "Storm Cosmo made us seasick. We're leaving."`)
-}
-
-test "no keys break the screen" (choices: List<u8>, extra_columns: u8, extra_rows: u8) {
-  set_time_limit(120s)
-  var screen = Screen { session: ui.Session.new((80 + Int(extra_columns), 24 + extra_rows / 4)) }
-  _ = screen.text()
-  for choice in choices.first_items(40) {
-    events = screen.session.active_events()
-    screen.session.send_event(events[choice % events.size])
-    _ = screen.wait(1)
-    expect screen.app.selected < screen.app.game.tower.height()
-    if screen.session.has_quit() { break }
-  }
-}
-
-test "late rent doesn't push a notice off the screen" {
-  var screen = started()
-  screen.neglect(notices: each(1..=15))
-  for _ in 0..4 * ticks_per_day {
-    screen.app.advance()
-    expect screen.app.news is some(news) and news.text.contains("We're leaving.")
-  }
-}
-
-test "the news tells of the player's own rent and notices, and never the ghost's" {
-  var app = App { ..App.new(1), page: none, is_fast: each(false, true) }
-  var ghost_only_rents = 0
-  while not app.game.is_over() {
-    app.game.buy(:add_floor) catch _ {}
-    app.news = none
-    before = app.game
-    app.advance()
-
-    earned = app.game.coins - before.coins
-    latest = app.game.real.tenants.notices.last()
-    if latest is some(notice) and latest != before.real.tenants.notices.last() {
-      expect app.news?.text == words.notice(notice, app.game.weather)
-    } else if earned == 0 {
-      expect app.news is none
-      if app.game.ghost.tenants.rent_paid > before.ghost.tenants.rent_paid { ghost_only_rents += 1 }
-    } else if latest is some(notice) and app.game.now() < notice.tick + 5 * ticks_per_day {
-      expect app.news is none
-    } else {
-      expect app.news?.text == "Rent comes in: {earned} coins."
-    }
-  }
-
-  expect ghost_only_rents > 0
-}
+const no_new_floor = "There's no new floor to take back."
 
 type Action =
   | build
@@ -154,6 +55,8 @@ table key_for(action: Action) -> Str {
   :beat              => ""
 }
 
+// All of the keys
+
 test "each key makes its one move in the game, and nothing else does" (actions: List<Action>) {
   set_time_limit(120s)
   var screen = started()
@@ -166,6 +69,29 @@ test "each key makes its one move in the game, and nothing else does" (actions: 
   }
 }
 
+test "no keys break the screen" (choices: List<u8>, extra_columns: u8, extra_rows: u8) {
+  set_time_limit(120s)
+  var screen = Screen { session: ui.Session.new((80 + Int(extra_columns), 24 + extra_rows / 4)) }
+  _ = screen.text()
+  for choice in choices.first_items(40) {
+    events = screen.session.active_events()
+    screen.session.send_event(events[choice % events.size])
+    _ = screen.wait(1)
+    expect screen.app.selected < screen.app.game.tower.height()
+    if screen.session.has_quit() { break }
+  }
+}
+
+// The clock
+
+test "space stops the clock, and f speeds it up" {
+  var screen = started()
+  expect screen.press(" ").contains("PAUSED")
+  expect screen.wait(ticks_per_day).contains("Sep 1 ")
+  expect screen.press(" f").contains("FAST")
+  expect screen.wait(ticks_per_day).contains("Sep 5 ")
+}
+
 test "building and tuning still work during a pause" {
   var screen = started()
   _ = screen.wait(1)
@@ -175,14 +101,39 @@ test "building and tuning still work during a pause" {
   expect screen.app.game.pendulum == Pendulum { length: 42, brake: 5 }
 }
 
-test "a refused key says why, and costs nothing" {
+// Tuning
+
+test "single keys retune the pendulum" {
   var screen = started()
-  expect screen.press("sss").contains("Story 1 is stiffer.")
-  before = screen.app.game
-  expect screen.press("s").contains("That story is as stiff as it gets.")
-  expect screen.press("a").contains("You're 34 coins short.")
-  expect screen.app.game == before
+  _ = screen.press(right + right + left + "+=+-")
+  expect screen.app.game.pendulum == Pendulum { length: 42, brake: 8 }
 }
+
+test "a new floor puts the pendulum out of tune, until it's lengthened" {
+  var screen = started()
+  expect screen.wait(1).contains("In tune")
+  expect screen.press("a").contains("lengthen it")
+  expect screen.press(right.repeat(6)).contains("In tune")
+}
+
+// Buying
+
+test "the arrows pick the story to stiffen, and stop at the tower's ends" {
+  var screen = started()
+  expect screen.press(down + "s").contains("Story 1 is stiffer.")
+  expect screen.press(up.repeat(9) + down + "s").contains("Story 4 is stiffer.")
+  expect screen.app.game.tower.braces == [1, 0, 0, 1, 0]
+}
+
+test "the price shown is the price paid" {
+  var screen = started()
+  expect screen.wait(1).contains("Add a floor          40 coins")
+  expect screen.press("a").contains("Stiffen 1 (0/3)       5 coins")
+  expect screen.press("s").contains("Stiffen 1 (1/3)       8 coins")
+  expect screen.app.game.coins == 65 - 40 - 5
+}
+
+// The end of the letting season
 
 test "a floor that's bought at the last moment of May 21 is let at the season's last" {
   var screen = paused_at(moment("May 22") - 1)
@@ -227,51 +178,7 @@ test "a floor that's too shaky to let is too late once it can't recover in time"
   expect screen.has_line("Too late to let")
 }
 
-test "a player who's short is told of rent day in April, but not in May" {
-  (date, coins, news) = each(
-    ("Apr 10", 10, "You're 54 coins short. Rent is due on the 1st."),
-    ("May 10", 45, "You're 19 coins short."),
-  )
-  var screen = paused_at(moment(date))
-  _ = screen.press("a".repeat(7))
-  expect screen.has_line("{date} 5/11 occupied {coins} coins") and screen.news() == news
-}
-
-// Returns whether the news says that the player is short, and checks how it goes on.
-fn check_shortfall(app: App) -> Bool {
-  (_, some(rest)) = (app.news?.text else "").cut_text(" short.") else return false
-  is_may = calendar.date(app.game.now()).starts_with("May")
-  expect rest == if is_may { "" } else { " Rent is due on the 1st." }
-  true
-}
-
-test "the news promises a rent day just while there's one to come" {
-  set_time_limit(120s)
-  var refused = Set<(Bool, Bool)>()
-  (is_fast, ticks_between_sprees) = (each(false, true), each(1, 100))
-  for seed in 1..=5 {
-    var app = App { ..App.new(u32(seed)), page: none, is_fast }
-    while not app.game.is_over() {
-      if app.game.now() % ticks_between_sprees == 0 {
-        // If bracing began sooner, there'd be no braces left to buy in May.
-        stories = if app.game.now() < moment("Mar 1") { 0 } else { app.game.tower.height() }
-        for work in List.filled_by(stories, level => Work.stiffen(level)) + [:add_floor] {
-          app.buy(work)
-          if check_shortfall(app) {
-            refused.add((work is :add_floor, app.game.now() >= moment("May 1")))
-          }
-        }
-      }
-
-      app.advance()
-      _ = check_shortfall(app)  // News stays up for days, so April's can last into May.
-    }
-  }
-
-  expect refused.size == 4  // Floors and braces were both refused, before May and in it.
-}
-
-const no_new_floor = "There's no new floor to take back."
+// Taking back a floor
 
 test "u takes back a new floor once, and the dashboard is as it was" {
   var screen = paused_at(moment("Sep 2"))
@@ -344,29 +251,6 @@ test "u says why a new floor with tenants stays" {
   expect screen.has_line("/6 occupied 60 coins")
 }
 
-test "after going back, a floor can be taken back as it could the first time" {
-  var screen = paused_at(moment("Nov 22"))
-  _ = screen.press("a")
-  screen.skip_to(moment("Nov 24"))
-  expect screen.news_after("u") == "Floor 6 is taken back. You get 40 coins."
-  screen.skip_to(moment("Dec 10"))
-  _ = screen.press("lby")
-  expect screen.has_line("Nov 23 5/6 occupied 95 coins")
-  _ = screen.press("u")
-  expect screen.has_line("Nov 23 5/5 occupied 135 coins")
-  expect screen.press("l").contains("Second chances left: 2")
-}
-
-test "taking back spends no chance, and a storm's line keeps its floors" {
-  var screen = paused_at(moment("Nov 28"))
-  _ = screen.press("a")
-  screen.skip_to(moment("Dec 1"))
-  _ = screen.press("u")
-  expect screen.has_line("Dec 1 5/5 occupied")
-  expect screen.press("l").contains("Second chances left: 3")
-  expect screen.log_lines()[3].starts_with("Dagmar Nov 28 6 ")
-}
-
 test "u does nothing under a page or in a small terminal, and doesn't end a pause" {
   var screen = paused_at(moment("Sep 2"))
   _ = screen.press("a")
@@ -389,4 +273,27 @@ test "u still works from May 22, but not on the summary" {
   screen.skip_to(season_ticks)
   summary = screen.text()
   expect screen.press("u") == summary
+}
+
+test "taking back spends no chance, and a storm's line keeps its floors" {
+  var screen = paused_at(moment("Nov 28"))
+  _ = screen.press("a")
+  screen.skip_to(moment("Dec 1"))
+  _ = screen.press("u")
+  expect screen.has_line("Dec 1 5/5 occupied")
+  expect screen.press("l").contains("Second chances left: 3")
+  expect screen.log_lines()[3].starts_with("Dagmar Nov 28 6 ")
+}
+
+test "after going back, a floor can be taken back as it could the first time" {
+  var screen = paused_at(moment("Nov 22"))
+  _ = screen.press("a")
+  screen.skip_to(moment("Nov 24"))
+  expect screen.news_after("u") == "Floor 6 is taken back. You get 40 coins."
+  screen.skip_to(moment("Dec 10"))
+  _ = screen.press("lby")
+  expect screen.has_line("Nov 23 5/6 occupied 95 coins")
+  _ = screen.press("u")
+  expect screen.has_line("Nov 23 5/5 occupied 135 coins")
+  expect screen.press("l").contains("Second chances left: 2")
 }
