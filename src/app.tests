@@ -1,7 +1,7 @@
 // What the news line says, and for how long.
 import ./calendar { ticks_per_day }
 import ./helpers { moment }
-import ./screen { paused_at, started }
+import ./screen { paused_at, started, up }
 
 // Returns whether the news says that the player is short, and checks how it goes on.
 fn check_shortfall(app: App) -> Bool {
@@ -29,6 +29,23 @@ test "a notice on the screen names the floor and the storm that emptied it" {
   expect screen.text().contains("Storm Cosmo          1 day to go")
   expect screen.text().contains("Floor 9 blames Cosmo")
   expect screen.text().contains(`Nov 19, floor 9: "Storm Cosmo made us seasick. We're leaving."`)
+}
+
+test "queasy tenants leave, with a notice, if a month ends with their rent held back" {
+  var screen = started(seed: 115)
+  _ = screen.press("-".repeat(6))
+  for date in ["Sep 2", "Oct 2", "Nov 2"] {
+    screen.skip_to(moment(date))
+    _ = screen.press("a")
+  }
+
+  screen.skip_to(moment("Mar 1") - 1)
+  _ = screen.press(up.repeat(5))
+  expect screen.has_line("Feb 28 6/8 occupied 215 coins")
+  expect screen.has_line("Queasy Rent 10, held back")
+  _ = screen.wait(1)
+  expect screen.has_line("Mar 1 5/8 occupied 215 coins") and screen.has_line("To let in 40 days")
+  expect screen.news() == `Feb 28, floor 6: "Storm Gustav made us seasick. We're leaving."`
 }
 
 test "late rent doesn't push a notice off the screen" {

@@ -264,6 +264,37 @@ test "three chances can be spent, and each undoes the keys pressed after the las
   expect refusal.contains("No second chances left.") and screen.press("y") == refusal
 }
 
+test "going back undoes later tuning, and keeps earlier tuning" {
+  var screen = paused_at(moment("Sep 2"))
+  _ = screen.press("-")
+  screen.skip_to(moment("Dec 10"))
+  _ = screen.press("++" + right)
+  expect screen.has_line("Length 0.42 m Brake 7/10")
+  _ = screen.press("lby")
+  expect screen.has_line("Nov 23 5/5 occupied 135 coins")
+  expect screen.has_line("Length 0.40 m Brake 5/10")
+}
+
+test "a floor that was taken back still sheds its load after going back, and stays gone" {
+  var screen = paused_at(moment("Nov 16"))
+  _ = screen.press("a" + up.repeat(5) + "ss")
+  expect screen.has_line("5/6 occupied 82 coins")
+  screen.skip_to(moment("Nov 22"))
+  expect screen.news_after("u") == "Floor 6 is taken back. You get 53 coins."
+  screen.skip_to(moment("Dec 10"))
+  _ = screen.press("l")
+
+  // With no moves, it's 72%.
+  expect screen.log_lines()[3] == "Dagmar Nov 28 5 0.40 m 6 65% 63% 0 0"
+
+  _ = screen.press("by")
+  expect screen.has_line("Nov 23 5/5 occupied 135 coins")
+  expect screen.news_after("u") == "There's no new floor to take back."
+  screen.skip_to(moment("Dec 10"))
+  _ = screen.press("l")
+  expect screen.log_lines()[3] == "Dagmar Nov 28 5 0.40 m 6 65% 63% 0 0 65%"
+}
+
 test "the same moves give the same season again, and a longer cable saves it" {
   var screen = overbuilt()
   _ = screen.press("l")
@@ -402,6 +433,13 @@ test "a replay or the next season has three chances, an empty log and no last tr
   expect screen.has_line("is over") and not screen.has_line("chances used")
   _ = screen.press("l")
   expect screen.log_lines().count(line => not line.ends_with("%")) == 10
+}
+
+test "after the highest season number comes season 0" {
+  var screen = started(seed: 4_294_967_295)
+  screen.skip_to(season_ticks)
+  expect screen.has_line("Season 4294967295 is over")
+  expect screen.press("\ry?").contains("Storm season 0 ")
 }
 
 // Quitting

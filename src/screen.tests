@@ -21,17 +21,16 @@ pub data Screen { app: App = App.new(1), session: ui.Session = ui.Session.new((8
 
 // Where tests start
 
-// Season 1, with the opening help closed.
-pub fn started() -> Screen {
-  var screen = Screen {}
+// A season's first moment, with the opening help closed.
+pub fn started(seed: u32 = 1) -> Screen {
+  var screen = Screen { app: App.new(seed) }
   _ = screen.press("\r")
   screen
 }
 
 // Season 5, left alone until this tick and then paused.
 pub fn paused_at(tick: Int) -> Screen {
-  var screen = Screen { app: App.new(5) }
-  _ = screen.press("\r")
+  var screen = started(seed: 5)
   screen.skip_to(tick)
   _ = screen.press(" ")
   screen

@@ -109,6 +109,12 @@ test "single keys retune the pendulum" {
   expect screen.app.game.pendulum == Pendulum { length: 42, brake: 8 }
 }
 
+test "_ loosens the brake and = tightens it" {
+  var screen = started()
+  expect screen.press("__").contains("Brake 4/10")
+  expect screen.press("=").contains("Brake 5/10")
+}
+
 test "a new floor puts the pendulum out of tune, until it's lengthened" {
   var screen = started()
   expect screen.wait(1).contains("In tune")
@@ -131,6 +137,18 @@ test "the price shown is the price paid" {
   expect screen.press("a").contains("Stiffen 1 (0/3)       5 coins")
   expect screen.press("s").contains("Stiffen 1 (1/3)       8 coins")
   expect screen.app.game.coins == 65 - 40 - 5
+}
+
+test "once the tower is topped out, a says so and costs nothing" {
+  var screen = started(seed: 0)
+  while screen.app.game.quote(:add_floor) is :costs(price) {
+    if price <= screen.app.game.coins { _ = screen.press("a") } else { screen.app.advance() }
+  }
+
+  expect screen.news().starts_with("Floor 16 is up.") and screen.has_line("Mar 11")
+  expect screen.has_line("/16 occupied 3 coins")
+  expect screen.news_after("a") == "The tower is topped out at 16 floors. Now keep them full!"
+  expect screen.has_line("/16 occupied 3 coins")
 }
 
 // The end of the letting season
