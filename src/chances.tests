@@ -1,18 +1,8 @@
 import ./calendar { season_ticks }
-import ./game { Work }
-import ./pendulum { Adjustment }
+import ./helpers { Move, make }
 
-type Move = buy(Work) | take_back | adjust(Adjustment)
-type Ticks = Int where 0 <= it <= 100 * ticks_per_day
-type Step = make(Move) | wait(Ticks) | wait_for_return_tick | go_back(StormId)
-
-fn make(edit season: Game, move: Move) {
-  match move {
-    :buy(work) => season.buy(work) catch _ {}
-    :take_back => _ = season.take_back() catch _ {}
-    :adjust(adjustment) => season.adjust(adjustment)
-  }
-}
+type LongWait = Int where 0 <= it <= 100 * ticks_per_day
+type Step = make(Move) | wait(LongWait) | wait_for_return_tick | go_back(StormId)
 
 // A season that never goes back, after this many ticks. Each move is made at its own tick.
 fn replayed(seed: Int, moves: [(Int, Move)], ticks: Int) -> Game {

@@ -1,5 +1,5 @@
 import ./floor { Floor }
-import ./helpers { after_stillness, moment }
+import ./helpers { after_stillness, moment, wait }
 import ./pendulum { Adjustment }
 import ./tower { max_floors }
 
@@ -128,7 +128,7 @@ test "every price that's shown is the price that's asked" {
       season.adjust(adjustment)
     }
 
-    for _ in 0..calendar.ticks_per_day { season.tick() }
+    wait(edit season, calendar.ticks_per_day)
   }
 
   expect season.tower.height() == max_floors and season.tower.braces[..4] == [3, 3, 3, 3]

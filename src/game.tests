@@ -1,30 +1,19 @@
 import ./calendar { ticks_per_month }
-import ./helpers { Height, after_stillness, moment }
+import ./helpers { Height, Move, after_stillness, build_to, make, moment, wait }
 import ./recorder { comfort_limit, unbearable }
 
-type Move = buy(Work) | take_back | adjust(Adjustment)
-
-fn Game.wait(edit self, ticks: Int) {
-  for _ in 0..ticks { @tick() }
-}
+// A season with the coins for all that can be built.
+pub fn rich(seed: Int) -> Game { Game { ..Game.new(seed), coins: 10_000 } }
 
 // Makes the listed moves in turn, one a day, and starts the list again when it runs out.
-fn Game.make_move(edit self, moves: [Move]) {
+fn Game.make_daily_move(edit self, moves: [Move]) {
   if moves.is_empty() or @now() % ticks_per_day != 0 { return }
-  @play(moves[@now() / ticks_per_day % moves.size])
-}
-
-fn Game.play(edit self, move: Move) {
-  match move {
-    :buy(work) => @buy(work) catch _ {}
-    :take_back => _ = @take_back() catch _ {}
-    :adjust(adjustment) => @adjust(adjustment)
-  }
+  make(edit self, moves[@now() / ticks_per_day % moves.size])
 }
 
 fn Game.can_take_back(self) -> Bool {
   var tried = self
-  tried.play(:take_back)
+  make(edit tried, :take_back)
   tried != self
 }
 
@@ -46,7 +35,7 @@ fn Game.spend_on(edit self, work: Work) -> Int {
 }
 
 test "every floor and every brace costs what the price list says" {
-  var game = Game { ..Game.new(1), coins: 10_000 }
+  var game = rich(1)
   for price in [40, 44, 48, 52, 56, 60, 64, 68, 72, 76, 80] {
     expect game.spend_on(:add_floor) == price
   }
@@ -65,13 +54,13 @@ test "the last coin can be spent, and one coin short isn't enough" {
 }
 
 test "some work is refused at any price" {
-  var game = Game { ..Game.new(1), coins: 10_000 }
+  var game = rich(1)
   expect game.buy(:stiffen(5)) fails :no_such_story
   for _ in 0..3 { game.buy(:stiffen(0)) }
   expect game.buy(:stiffen(0)) fails :fully_braced
-  for _ in 0..11 { game.buy(:add_floor) }
+  build_to(edit game, 16)
   expect game.buy(:add_floor) fails :topped_out
-  game.wait(season_ticks)
+  wait(edit game, season_ticks)
   expect game.buy(:stiffen(1)) fails :season_over
 }
 
@@ -86,9 +75,9 @@ test "a floor is for sale at just the moments when it could still be let" {
 }
 
 test "from May 22 a floor is refused as too late, with or without coins, unless it's topped out" {
-  var game = Game { ..Game.new(1), coins: 10_000 }
+  var game = rich(1)
   (height, reason) = each((5, Refusal.too_late_to_let), (15, :too_late_to_let), (16, :topped_out))
-  while game.tower.height() < height { game.buy(:add_floor) }
+  build_to(edit game, height)
   game.coins = each(0, 10_000)
   game.ticks_played = each(moment("May 22"), season_ticks - 1)
   before = game
@@ -126,7 +115,7 @@ test "a floor is too late to let from the very tick that it loses its last chanc
 
 test "nothing moves once the season is over" {
   var game = Game.new(1)
-  game.wait(season_ticks - 1)
+  wait(edit game, season_ticks - 1)
   expect not game.is_over()
   game.tick()
   ended = game
@@ -137,14 +126,14 @@ test "nothing moves once the season is over" {
 test "retuning changes the real tower and not the ghost" {
   var left_alone = Game.new(1), retuned = Game.new(1)
   retuned.adjust(each(Adjustment.all))
-  left_alone.wait(ticks_per_month)
-  retuned.wait(ticks_per_month)
+  wait(edit left_alone, ticks_per_month)
+  wait(edit retuned, ticks_per_month)
   expect retuned.ghost == left_alone.ghost and retuned.real != left_alone.real
 }
 
 test "building in mid-sway doesn't stop either tower" {
   var game = Game { ..Game.new(1), coins: 100 }
-  game.wait(moment("Sep 16"))
+  wait(edit game, moment("Sep 16"))
   before = game
   game.buy(each(Work.add_floor, :stiffen(0)))
   expect before.real.sway.offsets[4] != 0.0 and before.ghost.sway.offsets[4] != 0.0
@@ -153,12 +142,12 @@ test "building in mid-sway doesn't stop either tower" {
 
 test "a brace that's bought in a gust doesn't drive anyone out" {
   var left_alone = Game.new(1)
-  left_alone.wait(moment("Sep 19"))
+  wait(edit left_alone, moment("Sep 19"))
   expect left_alone.weather.wind(left_alone.now()) > 25.0
   var braced = copy left_alone
   braced.buy(:stiffen(0))
-  left_alone.wait(5 * ticks_per_day)
-  braced.wait(5 * ticks_per_day)
+  wait(edit left_alone, 5 * ticks_per_day)
+  wait(edit braced, 5 * ticks_per_day)
   expect left_alone.real.tenants.floors.all(home => home.recorder.is_steady())
   expect braced.real.tenants.notices == []
   expect braced.real.tenants.floors.all(home => home.recorder.is_steady())
@@ -167,9 +156,9 @@ test "a brace that's bought in a gust doesn't drive anyone out" {
 // Both towers lean hard and stand still, in a wind as strong as any storm's, but with no gusts.
 fn leaning(height: Height, bought_first: [Work] = []) -> Game {
   var game = Game { weather: weather.rising_to(33.0, ticks_per_month), coins: 10_000 }
-  while game.tower.height() < height { game.buy(:add_floor) }
+  build_to(edit game, height)
   for work in bought_first { game.buy(work) }
-  game.wait(ticks_per_month)
+  wait(edit game, ticks_per_month)
   game
 }
 
@@ -189,7 +178,7 @@ test "without gusts, no run of moves upsets anyone" (height: Height, moves: List
   set_time_limit(120s)
   var game = leaning(height)
   for (move, pause) in moves.first_items(20) {
-    game.play(move)
+    make(edit game, move)
     expect game.roughest_in(pause % 32) <= comfort_limit
   }
 
@@ -204,7 +193,7 @@ test "without gusts, one purchase can hardly be felt" {
 
 test "without gusts, buying everything in one pause upsets nobody" {
   var game = leaning(each(5, 10, 16))
-  while game.tower.height() < max_floors { game.buy(:add_floor) }
+  build_to(edit game, max_floors)
   for count in 0..each(0, max_floors * max_braces) { game.buy(:stiffen(count % max_floors)) }
   expect game.roughest_in(10 * ticks_per_day) <= comfort_limit
 }
@@ -212,8 +201,8 @@ test "without gusts, buying everything in one pause upsets nobody" {
 // Builds up to this height, waits, and then takes all of those floors back in one pause.
 fn Game.build_and_regret(edit self, height: Height, ticks: Int) {
   kept = @tower.height()
-  while @tower.height() < height { @buy(:add_floor) }
-  @wait(ticks)
+  build_to(edit self, height)
+  wait(edit self, ticks)
   while @tower.height() > kept { _ = @take_back() }
 }
 
@@ -227,7 +216,7 @@ test "without gusts, taking back a floor can hardly be felt, even if it's bought
 test "without gusts, taking back eleven floors in one pause upsets nobody" {
   var game = leaning(5)
   game.pendulum = Pendulum { length: each(10, 500) }
-  game.wait(ticks_per_month)
+  wait(edit game, ticks_per_month)
   game.build_and_regret(16, each(40, 75, 110, 7 * ticks_per_day))
   expect game.roughest_in(10 * ticks_per_day) <= comfort_limit
 }
@@ -235,8 +224,8 @@ test "without gusts, taking back eleven floors in one pause upsets nobody" {
 test "ten days after floors are taken back, the tower leans as if they'd never been built" {
   var game = leaning(5), left_alone = copy game
   game.build_and_regret(8, 7 * ticks_per_day)
-  game.wait(10 * ticks_per_day)
-  left_alone.wait(17 * ticks_per_day)
+  wait(edit game, 10 * ticks_per_day)
+  wait(edit left_alone, 17 * ticks_per_day)
   expect game.tower == left_alone.tower
   for (tried, plain) in [(game.real, left_alone.real), (game.ghost, left_alone.ghost)] {
     expect (tried.sway.offsets[4] / plain.sway.offsets[4] - 1.0).abs() < 0.02
@@ -247,8 +236,8 @@ test "a floor settles in ten days and a brace in five, and each is then as good 
   (work, days) = each((Work.add_floor, 10), (Work.stiffen(2), 5))
   var late = leaning(8), early = leaning(8, bought_first: [work])
   late.buy(work)
-  late.wait(days * ticks_per_day - 1)
-  early.wait(days * ticks_per_day - 1)
+  wait(edit late, days * ticks_per_day - 1)
+  wait(edit early, days * ticks_per_day - 1)
   expect late.tower != early.tower
   late.tick()
   early.tick()
@@ -263,7 +252,7 @@ test "two players who build alike have the same ghost, however they tune" (
   moves: List<Move>,
 ) {
   set_time_limit(120s)
-  var tuner = Game { ..Game.new(seed), coins: 10_000 }, builder = copy tuner
+  var tuner = rich(seed), builder = copy tuner
   for move in moves.first_items(30) {
     match move {
       :buy(work) => {
@@ -271,14 +260,14 @@ test "two players who build alike have the same ghost, however they tune" (
         builder.buy(work) catch _ {}
       }
       :take_back => if tuner.can_take_back() and builder.can_take_back() {
-        tuner.play(move)
-        builder.play(move)
+        make(edit tuner, move)
+        make(edit builder, move)
       }
       :adjust(adjustment) => tuner.adjust(adjustment)
     }
 
-    tuner.wait(ticks_per_day)
-    builder.wait(ticks_per_day)
+    wait(edit tuner, ticks_per_day)
+    wait(edit builder, ticks_per_day)
     expect tuner.ghost == builder.ghost
   }
 }
@@ -288,8 +277,8 @@ test "the opening breeze upsets nobody, even in the tallest bare tower" (
   seed: Int,
   height: Height,
 ) {
-  var game = Game { ..Game.new(seed), coins: 10_000 }
-  while game.tower.height() < height { game.buy(:add_floor) }
+  var game = rich(seed)
+  build_to(edit game, height)
   while game.now() < game.weather.storms[0].start {
     game.tick()
     for building in [game.real, game.ghost] {
@@ -303,7 +292,7 @@ test "a whole season's rent and notices add up" (seed: Int, moves: List<Move>) {
   set_time_limit(120s)
   var game = Game.new(seed), paid = Set<(Int, Int)>(), shaken_by = Set<(Int, Int)>()
   for tick in 0..season_ticks {
-    game.make_move(moves)
+    game.make_daily_move(moves)
     (coins_before, before) = (game.coins, game.real.tenants)
     game.tick()
 
@@ -333,7 +322,7 @@ test "a whole season's rent and notices add up" (seed: Int, moves: List<Move>) {
 
 test "an arrival is recorded as the clock reaches it, and later moves don't alter it" {
   var game = Game.new(5)
-  game.wait(game.weather.storms[0].start - 1)
+  wait(edit game, game.weather.storms[0].start - 1)
   game.adjust(:lengthen)
   expect game.arrivals == []
   game.tick()
@@ -341,7 +330,7 @@ test "an arrival is recorded as the clock reaches it, and later moves don't alte
   expect game.arrivals == [arrival]
   game.buy(:add_floor)
   game.adjust(:tighten)
-  game.wait(game.weather.storms[1].start - game.now())
+  wait(edit game, game.weather.storms[1].start - game.now())
   expect game.arrivals == [arrival, Arrival { floors: 6, pendulum: game.pendulum }]
 }
 
@@ -352,7 +341,7 @@ test "a storm's worst motion is the highest reading while it answers" (
   set_time_limit(120s)
   var game = Game.new(seed), real = [0; 10], ghost = [0; 10]
   for tick in 0..season_ticks {
-    game.make_move(moves)
+    game.make_daily_move(moves)
     arrived = game.weather.storms.count(storm => storm.start <= tick)
     expect game.arrivals.size == arrived
     game.tick()
@@ -368,12 +357,12 @@ test "a storm's worst motion is the highest reading while it answers" (
 }
 
 test "a floor returns what it and its braces cost, and only once" {
-  var game = Game { ..Game.new(1), coins: 10_000 }, paid = List<Int>()
+  var game = rich(1), paid = List<Int>()
   braces = each(0..=3)
   for level in 5..16 {
     paid.push(game.spend_on(:add_floor))
     for _ in 0..braces { paid[level - 5] += game.spend_on(:stiffen(level)) }
-    game.wait(1)
+    wait(edit game, 1)
   }
 
   for price in reverse paid {
@@ -383,15 +372,15 @@ test "a floor returns what it and its braces cost, and only once" {
 
   expect game.take_back() fails :no_new_floor
   expect game.coins == 10_000 + 35
-  game.wait(10 * ticks_per_day)
+  wait(edit game, 10 * ticks_per_day)
   expect game.tower == Tower.new()
 }
 
 // Season 5, with floors up to this height just bought at this tick.
 fn built_at(tick: Int, height: Height) -> Game {
-  var game = Game { ..Game.new(5), coins: 10_000 }
-  game.wait(tick)
-  while game.tower.height() < height { game.buy(:add_floor) }
+  var game = rich(5)
+  wait(edit game, tick)
+  build_to(edit game, height)
   game
 }
 
@@ -403,7 +392,7 @@ fn Game.expect_refusal(edit self, reason: Refusal) {
 
 test "a floor that's too shaky to let can be taken back until it's ten days old" {
   var game = built_at(moment("Sep 13"), 16)
-  game.wait(10 * ticks_per_day - 1)
+  wait(edit game, 10 * ticks_per_day - 1)
   var in_time = copy game
   expect in_time.take_back() == 80
   game.tick()
@@ -412,7 +401,7 @@ test "a floor that's too shaky to let can be taken back until it's ten days old"
 
 test "a floor can't be taken back once tenants have moved in" {
   var game = built_at(moment("Sep 2"), 6)
-  game.wait(7 * ticks_per_day)
+  wait(edit game, 7 * ticks_per_day)
   var in_time = copy game
   expect in_time.take_back() == 40
   game.tick()
@@ -421,14 +410,14 @@ test "a floor can't be taken back once tenants have moved in" {
 
 test "the ghost's tenants can't be turned out either" {
   var game = built_at(moment("Sep 13"), 10)
-  game.wait(10 * ticks_per_day - 1)
+  wait(edit game, 10 * ticks_per_day - 1)
   expect not game.real.tenants.floors[9].is_occupied()
   game.expect_refusal(:has_ghost_tenants(9))
 }
 
 test "a floor whose tenants paid and left can be taken back, but not charged again that month" {
   var game = built_at(moment("Nov 2"), 10)
-  game.wait(10 * ticks_per_day - 1)
+  wait(edit game, 10 * ticks_per_day - 1)
   before = game
   expect before.real.tenants.floors[9].has_paid(2)
   expect before.real.tenants.notices.any(notice => notice.level == 9)
@@ -451,11 +440,11 @@ test "a floor whose tenants paid and left can be taken back, but not charged aga
 
 test "a floor can be taken back until the season is over" {
   var game = built_at(moment("May 21"), 6)
-  game.wait(7 * ticks_per_day)
+  wait(edit game, 7 * ticks_per_day)
   expect calendar.date(game.now()) == "May 28"
   var in_time = copy game
   expect in_time.take_back() == 40
-  game.wait(ticks_per_day)
+  wait(edit game, ticks_per_day)
   game.expect_refusal(:season_over)
 }
 
@@ -465,9 +454,9 @@ test "a floor that's bought and taken back in one pause leaves no trace" (
   days: u8,
 ) {
   set_time_limit(120s)
-  var plain = Game { ..Game.new(5), coins: 10_000 }
+  var plain = rich(5)
   for _ in 0..Int(days) % 20 * ticks_per_day + 1 {
-    if plain.tower.height() < 15 { plain.make_move(earlier) }
+    if plain.tower.height() < 15 { plain.make_daily_move(earlier) }
     plain.tick()
   }
 
@@ -475,8 +464,8 @@ test "a floor that's bought and taken back in one pause leaves no trace" (
   slipped.buy(:add_floor)
   for _ in 0..each(0, 2) { slipped.buy(:stiffen(plain.tower.height())) }
   for move in meanwhile.filter(move => move is :adjust(_) | :buy(:stiffen(_))) {
-    slipped.play(move)
-    plain.play(move)  // This refuses a brace for the new story.
+    make(edit slipped, move)
+    make(edit plain, move)  // This refuses a brace for the new story.
   }
 
   _ = slipped.take_back()
@@ -484,21 +473,21 @@ test "a floor that's bought and taken back in one pause leaves no trace" (
 }
 
 type Floors = Int where 1 <= it <= 11
-type Ticks = Int where 0 <= it <= 120
+type ShortWait = Int where 0 <= it <= 120
 
 // Buying floors, and taking them back, over and over. They stand for some ticks, and are then gone
 // for some.
-data Habit { floors: Floors = 1, standing: Ticks, gone: Ticks } where standing > 0
+data Habit { floors: Floors = 1, standing: ShortWait, gone: ShortWait } where standing > 0
 
 // Makes whatever moves are due this many ticks into a habit.
 fn Game.follow(edit self, habit: Habit, ticks: Int) {
   round = habit.standing + habit.gone
   if ticks > 0 and ticks % round == habit.standing % round {
-    for _ in 0..habit.floors { @play(:take_back) }
+    for _ in 0..habit.floors { make(edit self, :take_back) }
   }
 
   if ticks % round == 0 {
-    for _ in 0..habit.floors { @play(:buy(:add_floor)) }
+    for _ in 0..habit.floors { make(edit self, :buy(:add_floor)) }
   }
 }
 
@@ -523,7 +512,7 @@ test "taking back a floor and buying it again is no way to win" {
   var game = Game.new(each(2, 7, 8))
   while not game.is_over() {
     if game.now() < moment("May 22") and game.now() % 4 == 0 {
-      for move in [Move.take_back, :buy(:add_floor), :buy(:add_floor)] { game.play(move) }
+      for move in [Move.take_back, :buy(:add_floor), :buy(:add_floor)] { make(edit game, move) }
     }
 
     game.tick()
@@ -582,22 +571,22 @@ test "without gusts, buying and taking back floors thirty times over upsets nobo
 fn ringing(height: Height, weight: Pendulum) -> Game {
   gust_ends = moment("Sep 13")
   var game = Game { weather: weather.one_gust(gust_ends), pendulum: weight, coins: 10_000 }
-  while game.tower.height() < height { game.buy(:add_floor) }
-  game.wait(gust_ends)
+  build_to(edit game, height)
+  wait(edit game, gust_ends)
   game
 }
 
 test "whenever floors are bought or taken back, the next readings are as they would have been" (
   height: Height,
   weight: Pendulum,
-  presses: List<(Bool, Floors, Ticks)>,
+  presses: List<(Bool, Floors, ShortWait)>,
 ) {
   set_time_limit(120s)
   var game = ringing(height, weight)
   for (is_buying, floors, pause) in presses.first_items(12) {
     var left_alone = copy game
     for _ in 0..floors {
-      game.play(if is_buying { :buy(:add_floor) } else { :take_back })
+      make(edit game, if is_buying { :buy(:add_floor) } else { :take_back })
     }
 
     var pressed = copy game
@@ -607,14 +596,14 @@ test "whenever floors are bought or taken back, the next readings are as they wo
       expect pressed.reads_like(left_alone, comfort_limit / 100)
     }
 
-    game.wait(pause)
+    wait(edit game, pause)
   }
 }
 
 // The most that the first five floors move from the 15th day of a habit to the 20th, in the real
 // tower and in the ghost. It counts from a fiftieth of the limit, below which all is as good as
 // still.
-fn Game.ringing_after(self, before_tick: fn(edit Game, Int)) -> [Int; 2] {
+fn Game.roughest_late_in(self, before_tick: fn(edit Game, Int)) -> [Int; 2] {
   var game = self, roughest = [0, 0]
   for tick in 0..20 * ticks_per_day {
     before_tick(edit game, tick)
@@ -636,10 +625,10 @@ test "in any rhythm, floors that come and go leave the sway much as floors that 
 ) {
   set_time_limit(120s)
   start = ringing(height, weight)
-  found = start.ringing_after((edit game, tick) => game.follow(habit, tick))
+  found = start.roughest_late_in((edit game, tick) => game.follow(habit, tick))
   if_kept = List.filled_by(min(habit.floors, max_floors - height) + 1, floors => {
-    start.ringing_after((edit game, tick) => {
-      while tick == 0 and game.tower.height() < height + floors { game.buy(:add_floor) }
+    start.roughest_late_in((edit game, tick) => {
+      if tick == 0 { build_to(edit game, height + floors) }
     })
   })
 
@@ -656,7 +645,7 @@ test "without gusts, floors that come and go in time with the sway upset nobody"
   weight: Pendulum,
   floors: Floors,
   watches_ghost: Bool,
-  delay: Ticks,
+  delay: ShortWait,
 ) {
   set_time_limit(120s)
   var game = Game { ..leaning(height), pendulum: weight }, seen = List.filled(delay + 2, 0.0)
@@ -666,7 +655,7 @@ test "without gusts, floors that come and go in time with the sway upset nobody"
 
     // The floors come off every six days in any case, or they'd be let.
     wanted = height + if is_thrown and tick % (6 * ticks_per_day) > 0 { floors } else { 0 }
-    while game.tower.height() < min(wanted, max_floors) { game.buy(:add_floor) }
+    build_to(edit game, min(wanted, max_floors))
     while game.tower.height() > wanted { _ = game.take_back() }
     expect game.roughest_in(1) <= comfort_limit
   }
@@ -684,7 +673,7 @@ fn Game.rebuild_above(edit self, height: Height, braces: Braces) {
 
 test "without gusts, rebuilding eleven floors with braces and without, in turn, upsets nobody" {
   var game = Game { ..leaning(5), pendulum: Pendulum { length: 250, brake: 0 } }
-  while game.tower.height() < max_floors { game.buy(:add_floor) }
+  build_to(edit game, max_floors)
   for _ in 0..100 {
     game.rebuild_above(5, braces: 3)
     expect game.roughest_in(16) <= comfort_limit

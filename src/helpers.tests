@@ -1,9 +1,11 @@
 import ./calendar { season_ticks, ticks_per_day, ticks_per_month }
 import ./floor { Floor }
-import ./game { Game }
+import ./game { Game, Work }
+import ./pendulum { Adjustment }
 import ./tower { Level, Tower, max_braces, max_floors, new_floor_ticks, starting_floors }
 
 pub type Height = Int where starting_floors <= it <= max_floors
+pub type Move = buy(Work) | take_back | adjust(Adjustment)
 
 // The first tick of a date that's written as the screen shows it, such as "Dec 10".
 pub fn moment(date: Str) -> Int {
@@ -26,6 +28,24 @@ pub fn tower_of(height: Height, braced: [Level] = []) -> Tower {
 
   for _ in 0..new_floor_ticks { built.settle() }
   built
+}
+
+// A move that's refused does nothing.
+pub fn make(edit season: Game, move: Move) {
+  match move {
+    :buy(work) => season.buy(work) catch _ {}
+    :take_back => _ = season.take_back() catch _ {}
+    :adjust(adjustment) => season.adjust(adjustment)
+  }
+}
+
+// Buys floors up to this height, all in one pause.
+pub fn build_to(edit season: Game, height: Int) {
+  while season.tower.height() < height { season.buy(:add_floor) }
+}
+
+pub fn wait(edit season: Game, ticks: Int) {
+  for _ in 0..ticks { season.tick() }
 }
 
 // What becomes of a floor by the season's end, if it never moves again.

@@ -1,4 +1,5 @@
 import extra/tui { Color, Run }
+import ./helpers { build_to, wait }
 
 fn picture(season: Game) -> Text {
   var frame = Frame.new((46, 21))
@@ -104,7 +105,7 @@ test "each tower is drawn with its own sway, and both to one scale" {
   columns = each(46, 86)
   var season = Game.new(1), sightings = List<Sighting>(), widest_gap = 0
   at_rest = floors_seen(season, columns)[0]
-  for _ in 0..season.weather.storms[0].start + 150 { season.tick() }
+  wait(edit season, season.weather.storms[0].start + 150)
   for _ in 0..100 {
     season.tick()
     for level, row in floors_seen(season, columns) {
@@ -121,7 +122,7 @@ test "each tower is drawn with its own sway, and both to one scale" {
 
 test "the penthouse rides on the real roof, and the weight swings inside it" {
   var season = Game.new(1), swings = List<Sighting>()
-  for _ in 0..season.weather.storms[0].start + 150 { season.tick() }
+  wait(edit season, season.weather.storms[0].start + 150)
   for _ in 0..100 {
     season.tick()
     lines = picture(season).lines().map(line => line.char_list())
@@ -176,9 +177,9 @@ test "the penthouse shows the cable that's been let out" {
 
 test "the penthouse stands on the new roof, while floors that were taken back still lean above it" {
   var season = Game.new(5)
-  while season.now() < season.weather.storms[8].start { season.tick() }
-  for _ in 0..6 { season.buy(:add_floor) }
-  for _ in 0..200 { season.tick() }
+  wait(edit season, season.weather.storms[8].start)
+  build_to(edit season, 11)
+  wait(edit season, 200)
   for _ in 0..6 { _ = season.take_back() }
   for _ in 0..60 {
     season.tick()

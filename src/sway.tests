@@ -8,7 +8,7 @@ fn after_gust(built: Tower, weight: Pendulum?) -> Sway {
 }
 
 // The roof's total motion in the 20 seconds after a gust.
-fn ringing(built: Tower, weight: Pendulum?) -> Int {
+fn total_motion(built: Tower, weight: Pendulum?) -> Int {
   var moving = after_gust(built, weight), total = 0
   for _ in 0..400 {
     moving.blow(built.loads, weight, 0.0)
@@ -115,10 +115,10 @@ test "no turn of the winch adds energy" (height: Height, before: Pendulum, after
 
 test "a tuned pendulum stills the tower, and a wrong length or brake does worse" {
   built = tower_of(12)
-  tuned = ringing(built, Pendulum { length: 175, brake: 3 })
-  expect tuned * 2 < ringing(built, none)
-  expect tuned * 3 < 2 * ringing(built, Pendulum { length: each(70, 400), brake: 3 })
-  expect tuned < ringing(built, Pendulum { length: 175, brake: each(0, 10) })
+  tuned = total_motion(built, Pendulum { length: 175, brake: 3 })
+  expect tuned * 2 < total_motion(built, none)
+  expect tuned * 3 < 2 * total_motion(built, Pendulum { length: each(70, 400), brake: 3 })
+  expect tuned < total_motion(built, Pendulum { length: 175, brake: each(0, 10) })
 }
 
 test "a floor that's added in mid-sway starts right above the old roof" {
