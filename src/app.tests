@@ -1,6 +1,6 @@
 // What the news line says, and for how long.
 import ./calendar { ticks_per_day }
-import ./helpers { moment }
+import ./helpers { moment, neglect }
 import ./screen { paused_at, started, up }
 
 // Returns whether the news says that the player is short, and checks how it goes on.
@@ -24,7 +24,7 @@ test "rent comes in, and buys a floor" {
 
 test "a notice on the screen names the floor and the storm that emptied it" {
   var screen = started()
-  screen.neglect(notices: 1)
+  screen.neglect_until(notices: 1)
   expect not screen.app.game.real.tenants.floors[8].is_occupied()
   expect screen.text().contains("Storm Cosmo          1 day to go")
   expect screen.text().contains("Floor 9 blames Cosmo")
@@ -50,7 +50,7 @@ test "queasy tenants leave, with a notice, if a month ends with their rent held 
 
 test "late rent doesn't push a notice off the screen" {
   var screen = started()
-  screen.neglect(notices: each(1..=15))
+  screen.neglect_until(notices: each(1..=15))
   for _ in 0..4 * ticks_per_day {
     screen.app.advance()
     expect screen.app.news is some(news) and news.text.contains("We're leaving.")
@@ -61,12 +61,11 @@ test "the news tells of the player's own rent and notices, and never the ghost's
   var app = App { ..App.new(1), page: none, is_fast: each(false, true) }
   var ghost_only_rents = 0
   while not app.game.is_over() {
-    app.game.buy(:add_floor) catch _ {}
     app.news = none
     before = app.game
-    app.advance()
+    neglect(edit app, 1)
 
-    earned = app.game.coins - before.coins
+    earned = app.game.real.tenants.rent_paid - before.real.tenants.rent_paid
     latest = app.game.real.tenants.notices.last()
     if latest is some(notice) and latest != before.real.tenants.notices.last() {
       expect app.news?.text == words.notice(notice, app.game.weather)

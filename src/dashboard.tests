@@ -1,5 +1,6 @@
+import ./app { App }
 import ./floor { Floor }
-import ./helpers { after_stillness, moment, wait }
+import ./helpers { after_stillness, moment, neglect, neglected, wait }
 import ./pendulum { Adjustment }
 import ./tower { max_floors }
 
@@ -16,22 +17,14 @@ fn lines_under(title: Str, lines: [Text]) -> [Text] {
   rest[..rest.find_where(line => line.is_empty()) else rest.size]
 }
 
-// Builds as fast as it can and never retunes, so the two towers' fortunes soon part.
-fn neglect(edit season: Game, ticks: Int) {
-  for _ in 0..ticks {
-    season.buy(:add_floor) catch _ {}
-    season.tick()
-  }
-}
-
 fn percent_of_limit(home: Floor) -> Int { home.recorder.felt / 100 }
 
 test "the floor report is about the player's own floor, with the ghost's motion beside it" {
   set_time_limit(120s)
-  var season = Game.new(1), differences = Set<Text>()
-  while not season.is_over() {
-    neglect(edit season, 90)
-    now = season.now()
+  var app = App.new(1), differences = Set<Text>()
+  while not app.game.is_over() {
+    neglect(edit app, 90)
+    (season, now) = (app.game, app.game.now())
     for level, home in season.real.tenants.floors {
       twin = season.ghost.tenants.floors[level]
       expect lines_under("Floor {level + 1}", lines_shown(season, level)) == [
@@ -55,8 +48,7 @@ test "a floor says that it's too late to let just when it can't get tenants" (
   ticks_left: LastWeeks,
 ) {
   set_time_limit(120s)
-  var season = Game.new(seed), too_late = List<Level>()
-  neglect(edit season, calendar.season_ticks - ticks_left)
+  var season = neglected(seed, calendar.season_ticks - ticks_left), too_late = List<Level>()
   for level, home in season.real.tenants.floors {
     report = lines_under("Floor {level + 1}", lines_shown(season, level))[0]
     is_hopeless = not home.is_occupied() and not after_stillness(home, season).is_occupied()
@@ -71,9 +63,10 @@ test "a floor says that it's too late to let just when it can't get tenants" (
 }
 
 test "the latest notices are the player's own, newest first" {
-  var season = Game.new(1)
-  while not season.is_over() {
-    neglect(edit season, calendar.ticks_per_day)
+  var app = App.new(1)
+  while not app.game.is_over() {
+    neglect(edit app, calendar.ticks_per_day)
+    season = app.game
     var expected = season.real.tenants.notices.reversed().map(notice => {
       name = season.weather.storms[notice.storm].name
       "Floor {notice.level + 1} blames {name} {calendar.date(notice.tick)}"
@@ -84,8 +77,8 @@ test "the latest notices are the player's own, newest first" {
     expect lines_under("Notices", lines_shown(season, 0, rows: 21)) == expected[..1]
   }
 
-  expect season.real.tenants.notices.size > 4
-  expect season.real.tenants.notices != season.ghost.tenants.notices
+  expect app.game.real.tenants.notices.size > 4
+  expect app.game.real.tenants.notices != app.game.ghost.tenants.notices
 }
 
 test "a notice is listed with the storm that it blames, even if a later one is blowing" {
@@ -156,8 +149,7 @@ test "the chart's gold humps follow the pendulum" {
 }
 
 test "the forecast counts down to a storm and through it, and gives the wind of the moment" {
-  var season = Game.new(1)
-  storm = season.weather.storms[0]
+  storm = Weather.new(1).storms[0]
   (tick, headline) = each(
     (storm.start - 3 * calendar.ticks_per_day, "{storm.name} in 3 days up to {storm.strength} m/s"),
     (storm.start - 1, "{storm.name} in 1 day up to {storm.strength} m/s"),
@@ -165,7 +157,7 @@ test "the forecast counts down to a storm and through it, and gives the wind of 
     (calendar.season_ticks - 1, "The last storm has passed."),
   )
 
-  neglect(edit season, tick)
+  season = neglected(1, tick)
   lines = lines_under("Weather", lines_shown(season, 0))
   expect lines[0] == headline
   expect lines[1].ends_with(" {season.weather.wind(tick).to_fixed(0)} m/s")

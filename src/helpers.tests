@@ -1,3 +1,4 @@
+import ./app { App }
 import ./calendar { season_ticks, ticks_per_day, ticks_per_month }
 import ./floor { Floor }
 import ./game { Game, Work }
@@ -46,6 +47,22 @@ pub fn build_to(edit season: Game, height: Int) {
 
 pub fn wait(edit season: Game, ticks: Int) {
   for _ in 0..ticks { season.tick() }
+}
+
+// Plays like someone who builds as fast as the rent allows, and never braces or retunes. So the two
+// towers' fortunes soon part. A beat is one tick, except on fast forward.
+pub fn neglect(edit app: App, beats: Int) {
+  for _ in 0..beats {
+    app.game.buy(:add_floor) catch _ {}
+    app.advance()
+  }
+}
+
+// A season after this many ticks of neglect.
+pub fn neglected(seed: Int, ticks: Int) -> Game {
+  var app = App { ..App.new(0), game: Game.new(seed) }
+  neglect(edit app, ticks)
+  app.game
 }
 
 // What becomes of a floor by the season's end, if it never moves again.

@@ -68,7 +68,7 @@ test "the game opens with all of its instructions, and waits" {
 
 test "every notice can be read, however many there are" {
   var screen = started()
-  screen.neglect(notices: 16)
+  screen.neglect_until(notices: 16)
   var seen = screen.press("n")
   for _ in 0..5 { seen.add(screen.press(down)) }
   notices = screen.app.game.real.tenants.notices
@@ -79,7 +79,7 @@ test "every notice can be read, however many there are" {
 
 test "the notices page lists the newest first" {
   var screen = started()
-  screen.neglect(notices: 5)
+  screen.neglect_until(notices: 5)
   game = screen.app.game
   screen.app.news = none
   listed = screen.press("n").lines().filter(line => line.contains("We're leaving."))
@@ -321,7 +321,7 @@ test "the same moves give the same season again, and a longer cable saves it" {
 
 test "the season ends with a summary, from which another can be played" {
   var screen = started()
-  screen.neglect(notices: 1000)
+  screen.neglect_until(notices: 1000)
   expect screen.text().contains("Season 1 is over") and screen.text().contains("The tower stopped")
   expect screen.press("n\r").contains("Season 1 is over")
   (key, seed) = each(("r", 1), ("\ry", 2))

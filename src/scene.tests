@@ -1,20 +1,11 @@
 import extra/tui { Color, Run }
-import ./helpers { build_to, wait }
+import ./app { App }
+import ./helpers { build_to, neglect, neglected, wait }
 
 fn picture(season: Game) -> Text {
   var frame = Frame.new((46, 21))
   draw(edit frame, season, 2)
   frame.text()
-}
-
-fn after_ticks(ticks: Int) -> Game {
-  var season = Game.new(1)
-  for _ in 0..ticks {
-    season.tick()
-    season.buy(:add_floor) catch _ {}
-  }
-
-  season
 }
 
 test "both towers show their tenants and their braces" {
@@ -26,14 +17,14 @@ test "both towers show their tenants and their braces" {
 }
 
 test "a neglected tower has empty floors, and leans in the wind" {
-  drawn = picture(after_ticks(4300))
+  drawn = picture(neglected(1, 4300))
   expect drawn.contains("▫▫     ▫▫")
   expect eighths[1..].any(edge => drawn.contains(edge))
 }
 
 test "it can be drawn at any size" (columns: u8, rows: u8) {
   var frame = Frame.new((Int(columns), Int(rows)))
-  draw(edit frame, after_ticks(400), 0)
+  draw(edit frame, neglected(1, 400), 0)
 }
 
 test "only the real tower has a penthouse" { expect picture(Game.new(1)).count("╭") == 1 }
@@ -74,10 +65,10 @@ fn expected_front(home: Floor) -> Str {
 
 test "each tower shows its own tenants, floor by floor" {
   set_time_limit(120s)
-  var season = Game.new(1), pairs = Set<(Text, Text)>()
-  while not season.is_over() {
-    season.buy(:add_floor) catch _ {}
-    for _ in 0..20 { season.tick() }
+  var app = App.new(1), pairs = Set<(Text, Text)>()
+  while not app.game.is_over() {
+    neglect(edit app, 20)
+    season = app.game
     seen = floors_seen(season, 46)
     expect seen.size == season.tower.height()
     for level, row in seen {
@@ -144,10 +135,10 @@ test "each tower stands over its own name" {
 }
 
 test "a floor's color says how its tenants feel" {
-  var season = Game.new(1), looks = List<(Text, Color)>()
-  while not season.is_over() {
-    season.buy(:add_floor) catch _ {}
-    for _ in 0..20 { season.tick() }
+  var app = App.new(1), looks = List<(Text, Color)>()
+  while not app.game.is_over() {
+    neglect(edit app, 20)
+    season = app.game
     if floors_seen(season, 46).get(6) is some(row) {
       looks.push_unique((expected_front(season.real.tenants.floors[6]), row[0].ink))
     }

@@ -3,7 +3,7 @@ import extra/term_ui as ui
 import extra/tui { Style }
 import ./app { App }
 import ./calendar { season_ticks }
-import ./helpers { moment }
+import ./helpers { moment, neglect }
 import ./view
 
 pub const up = "\x1b[A"
@@ -103,11 +103,10 @@ pub fn Screen.skip_to(edit self, tick: Int) {
   while @app.game.now() < tick and not @app.game.is_over() { @app.advance() }
 }
 
-// Builds as fast as it can and never retunes, until this many tenants have left.
-pub fn Screen.neglect(edit self, notices: Size) {
+// Stops once this many tenants have left, or at the season's end.
+pub fn Screen.neglect_until(edit self, notices: Size) {
   while @app.game.real.tenants.notices.size < notices and not @app.game.is_over() {
-    @app.game.buy(:add_floor) catch _ {}
-    @app.advance()
+    neglect(edit @app, 1)
   }
 }
 

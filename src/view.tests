@@ -1,7 +1,7 @@
 // The keys that work while no page is open.
 import ./calendar { season_ticks, ticks_per_day }
 import ./game { Game }
-import ./helpers { moment, tower_of }
+import ./helpers { moment, neglect, tower_of }
 import ./pendulum { Adjustment, Pendulum }
 import ./screen { Screen, down, left, paused_at, right, started, up }
 
@@ -186,11 +186,7 @@ test "a floor that's abandoned in April is too late to let" {
 
 test "a floor that's too shaky to let is too late once it can't recover in time" {
   var screen = started()
-  while screen.app.game.now() < moment("May 28") {
-    screen.app.game.buy(:add_floor) catch _ {}
-    screen.app.advance()
-  }
-
+  neglect(edit screen.app, moment("May 28"))
   level = screen.app.game.real.tenants.floors.find_last_where(home => home.lease is :vacant(0))
   _ = screen.press(up.repeat(level else panic("no floor has finished its wait")))
   expect screen.has_line("Too late to let")
