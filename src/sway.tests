@@ -122,9 +122,15 @@ test "a tuned pendulum stills the tower, and a wrong length or brake does worse"
 }
 
 test "a floor that's added in mid-sway starts right above the old roof" {
-  moving = after_gust(tower_of(8), Pendulum {})
-  expect moving.offsets[7] > 0.0
+  var built = tower_of(8), moving = after_gust(built, Pendulum {})
+  built.add_floor()
+  built.settle()
+  expect built.loads.highest_roof == 8 and moving.offsets[7] > 0.0
   expect moving.offsets[8] == moving.offsets[7] and moving.speeds[8] == moving.speeds[7]
+
+  // It now moves under its own forces, and keeps up with the floor below.
+  moving.blow(built.loads, Pendulum {}, 25.0)
+  expect (moving.offsets[8] / moving.offsets[7] - 1.0).abs() < 1e-6
 }
 
 // A player can do this by pausing. It would double the sway again and again if the winch did work.
