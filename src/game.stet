@@ -175,7 +175,7 @@ pub fn Game.tick(edit self) {
   claim @coins - old @coins == @real.tenants.rent_paid - old @real.tenants.rent_paid
 
   // Time lets new work settle. It builds nothing, retunes nothing, and stops when the season ends.
-  claim if not (old self).is_over() { identical(@tower, (old @tower).settled()) }
+  claim if not (old self).is_over() { identical(@tower, (old @tower).ticked()) }
   claim @tower.braces == old @tower.braces and @pendulum == old @pendulum
   claim if (old self).is_over() { identical(self, old self) }
 
@@ -188,7 +188,7 @@ pub fn Game.tick(edit self) {
   @real = @real.after(@tower, @pendulum, @weather, @now())
   @ghost = @ghost.after(@tower, none, @weather, @now())
   @coins += @real.tenants.rent_paid - rent_before
-  @tower.settle()
+  @tower.tick()
   @ticks_played += 1
   if @weather.storms.get(@arrivals.size) is some(next) and next.start == @ticks_played {
     @arrivals.push(Arrival { floors: @tower.height(), pendulum: @pendulum })

@@ -27,7 +27,7 @@ pub fn tower_of(height: Height, braced: [Level] = []) -> Tower {
     if level < height and built.braces[level] < max_braces { built.stiffen(level) }
   }
 
-  for _ in 0..new_floor_ticks { built.settle() }
+  for _ in 0..new_floor_ticks { built.tick() }
   built
 }
 

@@ -9,7 +9,7 @@ fn watch_loads(steps: [(Level, Pause)], look: fn(Loads)) {
     while built.height() <= top { built.add_floor() }
     while built.height() > max(top + 1, tower.starting_floors) { built.remove_floor() }
     for _ in 0..pause {
-      built.settle()
+      built.tick()
       look(built.loads)
     }
   }
@@ -66,7 +66,7 @@ test "no load follows what comes and goes at a rhythm that the tower could ring 
       }
 
       for _ in 0..ticks {
-        built.settle()
+        built.tick()
         shares.push(built.loads.shares[5])
         stiffnesses.push(built.loads.stiffnesses[5] / built.loads.stiffnesses[0])
       }

@@ -124,7 +124,7 @@ test "a tuned pendulum stills the tower, and a wrong length or brake does worse"
 test "a floor that's added in mid-sway starts right above the old roof" {
   var built = tower_of(8), moving = after_gust(built, Pendulum {})
   built.add_floor()
-  built.settle()
+  built.tick()
   expect built.loads.highest_roof == 8 and moving.offsets[7] > 0.0
   expect moving.offsets[8] == moving.offsets[7] and moving.speeds[8] == moving.speeds[7]
 
@@ -156,7 +156,7 @@ test "as floors come off in mid-sway, the weight keeps its swing, and ends up on
     while tick == 7 * calendar.ticks_per_day and built.height() > 5 { built.remove_floor() }
     moving.blow(built.loads, Pendulum {}, 25.0)
     swing = moving.swing_offset(built.loads)
-    built.settle()
+    built.tick()
     expect (moving.swing_offset(built.loads) - swing).abs() < 0.0002
   }
 
@@ -171,7 +171,7 @@ test "building and taking back in time with the sway can't pump it up" {
   for tick in 0..2000 {
     speed = moving.speeds[4]
     moving.blow(built.loads, none, 0.0)
-    built.settle()
+    built.tick()
     roughest[tick / 1000] = max(roughest[tick / 1000], moving.highest_reading(built))
     if speed * moving.speeds[4] < 0.0 {
       while built.height() > 5 { built.remove_floor() }

@@ -41,7 +41,7 @@ pub type Tower {
 }
   claim 1 <= @braces.size <= max_floors
   // Only time changes a load, so the sway can't tell that anything was just built or taken back.
-  claim every pub method except [settle] { identical(@loads, old @loads) }
+  claim every pub method except [tick] { identical(@loads, old @loads) }
 
 // The slowest way that a tower sways, which is the one that gusts stir up most.
 pub data Rhythm {
@@ -71,14 +71,14 @@ pub fn Tower.remove_floor(edit self) {
 
   top = @height() - 1
   just_bought = Change.new(top, :gentle)
-  take_back(edit @floor_changes, just_bought)
-  for _ in 0..@braces[top] { take_back(edit @brace_changes, just_bought) }
+  reverse_change(edit @floor_changes, just_bought)
+  for _ in 0..@braces[top] { reverse_change(edit @brace_changes, just_bought) }
   @braces.truncate(top)
 }
 
 // Work that was bought at this very moment bears no load yet, so it just goes. Any other purchase
 // runs its course, and an opposite change follows it, so that no load ever turns sharply.
-fn take_back(edit changes: List<Change>, just_bought: Change) {
+fn reverse_change(edit changes: List<Change>, just_bought: Change) {
   claim if (old changes).last() == just_bought { changes == (old changes)[..old changes.size - 1] }
 
   if changes.find_last_where(change => change == just_bought) is some(at) {
@@ -97,16 +97,16 @@ pub fn Tower.stiffen(edit self, level: Level) {
 }
 
 // Lets each change take up or shed one more tick's worth of its load.
-pub fn Tower.settle(edit self) {
+pub fn Tower.tick(edit self) {
   @floor_changes = a_tick_later(@floor_changes)
   @brace_changes = a_tick_later(@brace_changes)
   @loads = loads_of(@braces, @floor_changes, @brace_changes)
 }
 
-// `settle` in a form that a claim can call.
-pub fn Tower.settled(self) -> Tower {
+// `tick` in a form that a claim can call.
+pub fn Tower.ticked(self) -> Tower {
   var next = self
-  next.settle()
+  next.tick()
   next
 }
 
@@ -158,7 +158,7 @@ fn settled_stiffness(braces: Braces) -> F64 { bare_stiffness + stiffness_per_bra
 
 // This is the rhythm once new work has settled, so the player can retune for it straight away.
 //
-// Uses Stodola's method: load each floor in proportion to a guess at the shape of the sway, and
+// Uses Stodola's method: push each floor in proportion to a guess at the shape of the sway, and
 // take the shape that the tower bends into as the next guess.
 pub fn Tower.rhythm(self) -> Rhythm {
   var shape = List.filled(@height(), 1.0), roof_offset = 0.0
@@ -171,13 +171,13 @@ pub fn Tower.rhythm(self) -> Rhythm {
   Rhythm { period: tau * roof_offset.sqrt(), moving_mass: shape.sum(part => part * part) }
 }
 
-// Returns how far each floor moves under steady sideways loads.
-fn Tower.bend(self, loads: [F64]) -> List<F64> {
-  var offsets = List<F64>(), load_above = loads.sum(), offset = 0.0
-  for level, load in loads {
-    offset += load_above / settled_stiffness(@braces[level])
+// Returns how far each floor moves under steady sideways pushes.
+fn Tower.bend(self, pushes: [F64]) -> List<F64> {
+  var offsets = List<F64>(), push_above = pushes.sum(), offset = 0.0
+  for level, push in pushes {
+    offset += push_above / settled_stiffness(@braces[level])
     offsets.push(offset)
-    load_above -= load
+    push_above -= push
   }
 
   offsets

@@ -41,10 +41,10 @@ test "a brace sets in five days, or in ten if its floor could still be taken bac
   (floor_age, days) = each((0, 10), (10 * ticks_per_day - 1, 10), (10 * ticks_per_day, 5))
   var built = Tower.new()
   built.add_floor()
-  for _ in 0..floor_age { built.settle() }
+  for _ in 0..floor_age { built.tick() }
   built.stiffen(5)
-  for _ in 0..days * ticks_per_day - 1 { built.settle() }
+  for _ in 0..days * ticks_per_day - 1 { built.tick() }
   expect built.loads != tower_of(6, [5]).loads
-  built.settle()
+  built.tick()
   expect built == tower_of(6, [5])
 }
