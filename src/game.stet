@@ -4,7 +4,7 @@ import ./floor { Floor }
 import ./pendulum { Adjustment, Pendulum }
 import ./sway { Motion, Sway }
 import ./tenants { Tenants }
-import ./tower { Braces, Level, Tower, max_braces, max_floors, new_floor_ticks }
+import ./tower { Braces, Level, Tower, max_braces, max_floors }
 import ./weather { Weather, storm_count }
 
 const starting_coins = 30
@@ -45,14 +45,11 @@ pub type Game {
   pub readonly coins: Int = starting_coins,
   // One for each storm that has arrived, in order.
   pub readonly arrivals: List<Arrival> = [],
-  // When each floor above the first five was bought, from the lowest up.
-  bought_at: List<Tick> = [],
   ticks_played: Size = 0,
 }
   claim @coins >= 0
   claim @real.tenants.floors.size == @tower.height()
   claim @ghost.tenants.floors.size == @tower.height()
-  claim @bought_at.size == @tower.height() - 5
   // Coins come only from rent, and all that's spent and not returned is standing in the tower.
   claim every pub method {
     @coins + list_price(@tower.braces) - @real.tenants.rent_paid
@@ -65,7 +62,12 @@ pub type Game {
         and @ghost.tenants.last_month_paid(level) == (old @ghost.tenants).last_month_paid(level)
     }
   }
-  claim every pub method except [buy, take_back] { @bought_at == old @bought_at }
+  // Only time ages a floor. No move renews its ten days, or cuts them short.
+  claim every pub method except [tick] {
+    every level in 0..min(@tower.height(), (old @tower).height()) {
+      @tower.ticks_left_as_new(level) == (old @tower).ticks_left_as_new(level)
+    }
+  }
   // The log has a line for just the storms that have arrived.
   claim @arrivals.size <= 10
   claim every id, storm in @weather.storms {
@@ -312,8 +314,10 @@ pub fn Game.buy(edit self, work: Work) {
   claim @ghost.tenants.is_extension_of(old @ghost.tenants, has_new_floor)
   claim @pendulum == old @pendulum
 
-  // A floor's ten days start now, and a brace doesn't renew them.
-  claim @bought_at == if has_new_floor { old @bought_at + [@now()] } else { old @bought_at }
+  // A floor's ten days start now.
+  claim if has_new_floor {
+    @tower.ticks_left_as_new(old @tower.height()) == 10 * ticks_per_day
+  }
 
   // The player gets what was paid for, and no more.
   claim if succeeds and work is :add_floor { @tower.braces == old @tower.braces + [0] }
@@ -334,7 +338,6 @@ pub fn Game.buy(edit self, work: Work) {
   @coins -= cost
   match work {
     :add_floor => {
-      @bought_at.push(@now())
       @tower.add_floor()
       @real.tenants.add_floor()
       @ghost.tenants.add_floor()
@@ -351,7 +354,7 @@ pub fn Game.take_back(edit self) -> Int {
   claim succeeds
     == (not (old self).is_over()
       and kept >= 5
-      and @now() < (old @bought_at)[kept - 5] + 10 * ticks_per_day
+      and (old @tower).ticks_left_as_new(kept) > 0
       and (old @real.tenants.floors)[kept].lease is :vacant(_)
       and (old @ghost.tenants.floors)[kept].lease is :vacant(_))
   claim if fails { identical(self, old self) }
@@ -361,7 +364,6 @@ pub fn Game.take_back(edit self) -> Int {
     result == 40 + 4 * (kept + 1 - 6) + [0, 5, 5 + 8, 5 + 8 + 11][(old @tower.braces)[kept]]
       and @coins == old @coins + result
       and @tower.braces == (old @tower.braces)[..kept]
-      and @bought_at == (old @bought_at)[..kept - 5]
   }
 
   // Nobody is turned out, and no rent or notice is lost.
@@ -369,11 +371,10 @@ pub fn Game.take_back(edit self) -> Int {
   claim @pendulum == old @pendulum
 
   if @is_over() { fail Refusal.season_over }
-  bought = @bought_at.last() else fail Refusal.no_new_floor
-  if @now() - bought >= new_floor_ticks { fail Refusal.no_new_floor }
+  top = @tower.height() - 1
+  if not @tower.is_new(top) { fail Refusal.no_new_floor }
 
   // A floor can be let before it's ten days old, and only its motion may drive tenants out.
-  top = @tower.height() - 1
   if @real.tenants.floors[top].is_occupied() { fail Refusal.has_tenants(top) }
   if @ghost.tenants.floors[top].is_occupied() { fail Refusal.has_ghost_tenants(top) }
 
@@ -383,7 +384,6 @@ pub fn Game.take_back(edit self) -> Int {
   @tower.remove_floor()
   @real.tenants.remove_floor()
   @ghost.tenants.remove_floor()
-  _ = @bought_at.pop()
   refund
 }
 

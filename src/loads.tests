@@ -2,12 +2,13 @@ import ./tower { Braces, Tower }
 
 type Pause = Int where 0 <= it <= 200
 
-// Shows the loads of each tick, while a tower is built up or taken down to each height in turn.
+// Shows the loads of each tick, while a tower is built up or taken down to each height in turn. As
+// in the game, only new floors come down.
 fn watch_loads(steps: [(Level, Pause)], look: fn(Loads)) {
   var built = Tower.new()
   for (top, pause) in steps.first_items(10) {
     while built.height() <= top { built.add_floor() }
-    while built.height() > max(top + 1, tower.starting_floors) { built.remove_floor() }
+    while built.height() > top + 1 and built.is_new(built.height() - 1) { built.remove_floor() }
     for _ in 0..pause {
       built.tick()
       look(built.loads)

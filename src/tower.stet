@@ -14,7 +14,7 @@ pub const max_braces = 3
 const bare_stiffness = 400.0
 const stiffness_per_brace = 400.0
 
-// A floor is new for this long, and can be taken back.
+// A floor is new for this long. Until then it can be taken back, and its braces set gently.
 pub const new_floor_ticks = 10 * ticks_per_day
 
 // Each round shrinks the error in the shape severalfold.
@@ -39,7 +39,11 @@ pub type Tower {
   floor_changes: List<Change> = [],
   brace_changes: List<Change> = [],
 }
-  claim 1 <= @braces.size <= max_floors
+  claim starting_floors <= @braces.size <= max_floors
+  // The starting floors were never new, and no floor is new for more than ten days.
+  claim every change in @floor_changes {
+    change.level >= starting_floors and 0 < change.ticks_left <= new_floor_ticks
+  }
   // Only time changes a load, so the sway can't tell that anything was just built or taken back.
   claim every pub method except [tick] { identical(@loads, old @loads) }
 
@@ -57,17 +61,28 @@ pub fn Tower.new() -> Tower {
 
 pub fn Tower.height(self) -> Size { @braces.size }
 
+// A floor is new until it has taken up all of its load.
+pub fn Tower.is_new(self, level: Level) -> Bool {
+  claim result == (@ticks_left_as_new(level) > 0)
+
+  @floor_changes.any(change => change.level == level)
+}
+
 pub fn Tower.add_floor(edit self) {
   require @height() < max_floors
   claim @braces == old @braces + [0]
+  claim @ticks_left_as_new(old @braces.size) == 10 * ticks_per_day
 
   @floor_changes.push(Change.new(@height(), :gentle))
   @braces.push(0)
 }
 
-// Its story goes with it, and so do any braces there. It's meant for a floor that's still new.
+// Its story goes with it, and so do any braces there.
 pub fn Tower.remove_floor(edit self) {
-  require @height() > 1
+  require @is_new(@height() - 1)
+  claim every level in 0..@height() {
+    @ticks_left_as_new(level) == (old self).ticks_left_as_new(level)
+  }
 
   top = @height() - 1
   just_bought = Change.new(top, :gentle)
@@ -91,13 +106,16 @@ fn reverse_change(edit changes: List<Change>, just_bought: Change) {
 pub fn Tower.stiffen(edit self, level: Level) {
   require level < @height(), @braces[level] < max_braces
 
-  is_new_story = @floor_changes.any(change => change.level == level)
-  @brace_changes.push(Change.new(level, if is_new_story { :gentle } else { :brisk }))
+  @brace_changes.push(Change.new(level, if @is_new(level) { :gentle } else { :brisk }))
   @braces[level] += 1
 }
 
 // Lets each change take up or shed one more tick's worth of its load.
 pub fn Tower.tick(edit self) {
+  claim every level in 0..max_floors {
+    @ticks_left_as_new(level) == max((old self).ticks_left_as_new(level) - 1, 0)
+  }
+
   @floor_changes = a_tick_later(@floor_changes)
   @brace_changes = a_tick_later(@brace_changes)
   @loads = loads_of(@braces, @floor_changes, @brace_changes)
@@ -111,6 +129,10 @@ pub fn Tower.ticked(self) -> Tower {
 }
 
 fn a_tick_later(changes: [Change]) -> List<Change> {
+  claim every level in 0..max_floors {
+    longest_left(result, level) == max(longest_left(changes, level) - 1, 0)
+  }
+
   changes.filter_map(change => {
     if change.ticks_left > 1 {
       Change { ..change, ticks_left: change.ticks_left - 1 }
@@ -181,4 +203,14 @@ fn Tower.bend(self, pushes: [F64]) -> List<F64> {
   }
 
   offsets
+}
+
+// The rest of this file is only for the claims.
+
+// How much longer the floor at this level is new. Floors that stood there before it may have
+// changes left too, but those began no later than its own.
+pub spec fn Tower.ticks_left_as_new(self, level: Int) -> Int { longest_left(@floor_changes, level) }
+
+spec fn longest_left(changes: [Change], level: Int) -> Int {
+  changes.filter(change => change.level == level).map(change => change.ticks_left).max() else 0
 }
