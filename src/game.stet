@@ -1,11 +1,11 @@
 // One season: two towers in the same weather, and the coins that build them.
+import ./building { Building }
 import ./calendar { Tick, season_ticks, ticks_per_day }
 import ./floor { Floor }
 import ./pendulum { Adjustment, Pendulum }
-import ./sway { Motion, Sway }
-import ./tenants { Tenants }
+import ./sway { Motion }
 import ./tower { Braces, Level, Tower, max_braces, max_floors }
-import ./weather { Weather, storm_count }
+import ./weather { Weather }
 
 const starting_coins = 30
 
@@ -23,13 +23,6 @@ pub type Refusal =
   | has_ghost_tenants(Level)
 
 pub type Quote = costs(Int) | refused(Refusal)
-
-pub data Building {
-  sway: Sway = Sway.new(),
-  tenants: Tenants = Tenants.new(),
-  // For each storm, the highest reading on any floor while it answered for the motion.
-  worst_motions: [Motion; storm_count] = [0; storm_count],
-}
 
 // What the player had as the clock reached a storm's arrival.
 pub data Arrival { floors: Size, pendulum: Pendulum }
@@ -204,47 +197,6 @@ pub fn Game.ticked(self) -> Game {
   next
 }
 
-fn Building.after(
-  take self,
-  built: Tower,
-  weight: Pendulum?,
-  season: Weather,
-  tick: Tick,
-) -> Building {
-  // The tower takes this tick's wind, and its tenants then feel that tower's motion, once each.
-  claim before Sway.blow(_, _, hung, wind) { hung == weight and identical(wind, season.wind(tick)) }
-  claim before Tenants.live(_, _, storm, at) {
-    Sway.blow returned _ and storm == season.storm_responsible(tick) and at == tick
-  }
-
-  claim Sway.blow.calls.size == 1 and Tenants.live.calls.size == 1
-  claim every level, home in @tenants.floors {
-    result.tenants.floors[level]
-      == home.after(result.sway.motions[level], season.storm_responsible(tick), tick).floor
-  }
-
-  // Nothing else moves the tower, or adds to its rent or its notices.
-  claim identical(result.sway, @sway.blown(built.loads, weight, season.wind(tick)))
-  claim result.tenants == @tenants.lived(result.sway.motions, season.storm_responsible(tick), tick)
-
-  // The answering storm's worst motion rises to this tick's highest reading, and no other changes.
-  claim every id, worst in result.worst_motions {
-    if id == season.storm_responsible(tick) {
-      worst == max(@worst_motions[id], result.sway.highest_reading(built))
-    } else {
-      worst == @worst_motions[id]
-    }
-  }
-
-  responsible = season.storm_responsible(tick)
-  var next = self
-  next.sway.blow(built.loads, weight, season.wind(tick))
-  next.tenants.live(next.sway.motions, responsible, tick)
-  next.worst_motions[responsible] =
-    max(next.worst_motions[responsible], next.sway.highest_reading(built))
-  next
-}
-
 pub fn Game.adjust(edit self, adjustment: Adjustment) {
   // Retuning is free, and leaves the tenants and the ghost alone.
   claim identical(self, Game { ..old self, pendulum: @pendulum })
@@ -416,17 +368,4 @@ spec fn list_price(braces: [Braces]) -> Int {
   20 * braces.size
     + 2 * braces.size * (braces.size - 1)
     + braces.sum(count => [0, 5, 5 + 8, 5 + 8 + 11][count])
-}
-
-// Each floor that had tenants is still there, and each one that's there is just as it was.
-spec fn Building.keeps_everyone_in(self, earlier: Building) -> Bool {
-  @tenants.rent_paid == earlier.tenants.rent_paid
-    and @tenants.notices == earlier.tenants.notices
-    and every level, home in earlier.tenants.floors {
-      if level < @tenants.floors.size {
-        @tenants.floors[level] == home
-      } else {
-        not home.is_occupied()
-      }
-    }
 }

@@ -2,9 +2,10 @@
 import extra/term_ui as ui
 import extra/tui { Style }
 import ./app { App, Page }
+import ./building { Building }
 import ./calendar
 import ./chances
-import ./game { Building, Game }
+import ./game { Game }
 import ./storm_log
 import ./tower { max_floors }
 import ./weather { StormId }

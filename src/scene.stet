@@ -1,7 +1,8 @@
 // Draws the real tower and its ghost, side by side and to the same scale.
 import extra/tui { Frame, Style }
+import ./building { Building }
 import ./floor { Floor }
-import ./game { Building, Game }
+import ./game { Game }
 import ./paint { Paint }
 import ./penthouse
 import ./recorder { Feeling }
