@@ -1,11 +1,14 @@
 // One season: two towers in the same weather, and the coins that build them.
 import ./building { Building }
+
 import ./calendar { Tick, season_ticks, ticks_per_day }
 import ./floor { Floor }
 import ./pendulum { Adjustment, Pendulum }
 import ./sway { Motion }
 import ./tower { Braces, Level, Tower, max_braces, max_floors }
 import ./weather { Weather }
+
+part game/arrivals, game/letting
 
 const starting_coins = 30
 
@@ -23,9 +26,6 @@ pub type Refusal =
   | has_ghost_tenants(Level)
 
 pub type Quote = costs(Int) | refused(Refusal)
-
-// What the player had as the clock reached a storm's arrival.
-pub data Arrival { floors: Size, pendulum: Pendulum }
 
 // The two buildings share one `tower`, so the ghost has every floor and brace that the real one
 // has.
@@ -106,58 +106,6 @@ pub fn Game.is_won(self) -> Bool {
   @is_over() and @real.tenants.occupied_floors() == max_floors
 }
 
-// Whether the floor is empty, and will still be at the season's end even if it never moves again.
-pub fn Game.is_too_late_to_let(self, home: Floor) -> Bool {
-  // It's never too late for an occupied floor, and always for one whose wait outlasts the season.
-  claim if home.is_occupied() { not result }
-  claim if @is_over() { result == not home.is_occupied() }
-  claim if home.lease is :vacant(ticks) and ticks >= season_ticks - @ticks_played { result }
-
-  // A steady floor keeps its chance to the last moment.
-  claim if home.lease is :vacant(ticks) and home.recorder.is_steady() {
-    result == (ticks >= season_ticks - @ticks_played)
-  }
-
-  :vacant(wait) = home.lease else return false
-
-  // Tenants come in the tick after the wait runs out, at the earliest.
-  if @ticks_played + wait >= season_ticks { return true }
-  if home.recorder.is_steady() { return false }
-
-  // They won't come until its queasiness has worn off, either.
-  var record = home.recorder
-  for tick in @ticks_played..season_ticks {
-    record = record.after(0, @weather.storm_responsible(tick))
-    if record.is_steady() { return false }
-  }
-
-  true
-}
-
-// A floor that's in time stays so while it's steady. No empty floor is in time once the season is
-// over, so by then it has tenants.
-pub proof fn steady_floor_stays_in_time(game: Game, later: Game, home: Floor, motion: Motion) {
-  require not game.is_over(), later.ticks_played == game.ticks_played + 1
-
-  spec storm = game.weather.storm_responsible(game.now())
-  claim if home.after(motion, storm, game.now()) returns next {
-    if game.is_too_late_to_let(home) returns was_too_late {
-      if later.is_too_late_to_let(next.floor) returns is_too_late {
-        if not was_too_late and next.floor.recorder.is_steady() { not is_too_late }
-      }
-    }
-  }
-}
-
-// From the first storm's arrival, the log's lines count each of a tower's notices once.
-pub proof fn logged_notices_add_up(game: Game) {
-  require game.arrivals.size > 0
-
-  claim game.real.tenants.notices_naming_first(game.arrivals.size) == game.real.tenants.notices.size
-  claim game.ghost.tenants.notices_naming_first(game.arrivals.size)
-    == game.ghost.tenants.notices.size
-}
-
 pub fn Game.tick(edit self) {
   // Both towers get the season's wind for this tick, and differ only in the pendulum.
   claim if not (old self).is_over() {
@@ -185,7 +133,7 @@ pub fn Game.tick(edit self) {
   @coins += @real.tenants.rent_paid - rent_before
   @tower.tick()
   @ticks_played += 1
-  if @weather.storms.get(@arrivals.size) is some(next) and next.start == @ticks_played {
+  if is_arriving(@weather, @arrivals.size, @ticks_played) {
     @arrivals.push(Arrival { floors: @tower.height(), pendulum: @pendulum })
   }
 }

@@ -1,6 +1,6 @@
 import ./calendar { ticks_per_month }
 import ./helpers { Height, Move, after_stillness, build_to, make, moment, wait }
-import ./recorder { comfort_limit, unbearable }
+import ./recorder { comfort_limit }
 
 // A season with the coins for all that can be built.
 pub fn rich_in(season: Weather) -> Game { Game { weather: season, coins: 10_000 } }
@@ -88,34 +88,6 @@ test "from May 22 a floor is refused as too late, with or without coins, unless 
   before = game
   expect game.buy(:add_floor) fails (reason)
   expect game == before
-}
-
-type Wait = Int where 0 <= it <= 40 * ticks_per_day
-type Shaking = Int where 0 <= it <= 20 * comfort_limit
-
-// A floor that was abandoned `waited` ticks ago, and has been shaken this hard ever since.
-fn abandoned(waited: Wait, shaking: Shaking) -> Floor {
-  var home = Floor.occupied().after(unbearable + comfort_limit, 0, 0).floor
-  for _ in 0..waited { home = home.after(shaking, 0, 0).floor }
-  home
-}
-
-test "a floor is too late to let from the very tick that it loses its last chance" (
-  waited: Wait,
-  shaking: Shaking,
-) {
-  set_time_limit(120s)
-  var game = Game.new(1)
-  home = abandoned(waited, shaking)
-  ticks = List.filled_by(season_ticks + 1, tick => tick)
-  first_too_late = ticks.partition_point(tick => {
-    after_stillness(home, Game { ..game, ticks_played: tick }).is_occupied()
-  })
-
-  for tick in [0, first_too_late - 1, first_too_late, season_ticks] {
-    game.ticks_played = tick
-    expect game.is_too_late_to_let(home) == (tick >= first_too_late)
-  }
 }
 
 test "nothing moves once the season is over" {
@@ -206,42 +178,6 @@ test "a whole season's rent and notices add up" (seed: Int, moves: List<Move>) {
     expect game.coins == coins_before + rent_due
     expect notices.map(notice => notice.level) == leavers
     expect notices.all(notice => shaken_by.has((notice.level, notice.storm)))
-  }
-}
-
-test "an arrival is recorded as the clock reaches it, and later moves don't alter it" {
-  var game = Game.new(5)
-  wait(edit game, game.weather.storms[0].start - 1)
-  game.adjust(:lengthen)
-  expect game.arrivals == []
-  game.tick()
-  arrival = Arrival { floors: 5, pendulum: Pendulum { length: 42, brake: 6 } }
-  expect game.arrivals == [arrival]
-  game.buy(:add_floor)
-  game.adjust(:tighten)
-  wait(edit game, game.weather.storms[1].start - game.now())
-  expect game.arrivals == [arrival, Arrival { floors: 6, pendulum: game.pendulum }]
-}
-
-test "a storm's worst motion is the highest reading while it answers" (
-  seed: Int,
-  moves: List<Move>,
-) {
-  set_time_limit(120s)
-  var game = Game.new(seed), real = [0; 10], ghost = [0; 10]
-  for tick in 0..season_ticks {
-    game.make_daily_move(moves)
-    arrived = game.weather.storms.count(storm => storm.start <= tick)
-    expect game.arrivals.size == arrived
-    game.tick()
-
-    id = max(arrived - 1, 0)  // The first storm answers for the opening calm too.
-    for level in 0..game.tower.height() {
-      real[id] = max(real[id], game.real.sway.motions[level])
-      ghost[id] = max(ghost[id], game.ghost.sway.motions[level])
-    }
-
-    expect game.real.worst_motions == real and game.ghost.worst_motions == ghost
   }
 }
 
