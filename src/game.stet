@@ -1,6 +1,5 @@
 // One season: two towers in the same weather, and the coins that build them.
 import ./building { Building }
-
 import ./calendar { Tick, season_ticks, ticks_per_day }
 import ./floor { Floor }
 import ./pendulum { Adjustment, Pendulum }
@@ -8,12 +7,11 @@ import ./sway { Motion }
 import ./tower { Braces, Level, Tower, max_braces, max_floors }
 import ./weather { Weather }
 
-part game/arrivals, game/letting
+part game/arrivals, game/buying, game/letting, game/taking_back
 
 const starting_coins = 30
 
-pub type Work = add_floor | stiffen(Level)
-
+// Why a purchase or taking back a floor didn't go through.
 pub type Refusal =
   | season_over
   | topped_out
@@ -24,8 +22,6 @@ pub type Refusal =
   | no_new_floor
   | has_tenants(Level)
   | has_ghost_tenants(Level)
-
-pub type Quote = costs(Int) | refused(Refusal)
 
 // The two buildings share one `tower`, so the ghost has every floor and brace that the real one
 // has.
@@ -154,166 +150,4 @@ pub fn Game.adjust(edit self, adjustment: Adjustment) {
   claim @pendulum == (old @pendulum).adjusted(adjustment)
 
   @pendulum.adjust(adjustment)
-}
-
-pub fn Game.quote(self, work: Work) -> Quote {
-  // Work has a price whenever there's time and room for it. A floor's time runs out on May 22.
-  claim (result is :costs(_))
-    == (not @is_over() and match work {
-      :add_floor => @tower.height() < 16 and @now() < (8 * 28 + 21) * ticks_per_day
-      :stiffen(story) => story < @tower.height() and @tower.braces[story] < 3
-    })
-
-  // The sixth floor costs 40 and each after it 4 more. A story's braces cost 5, 8 and 11.
-  claim if result is :costs(price) {
-    match work {
-      :add_floor => price == 40 + 4 * (@tower.height() + 1 - 6)
-      :stiffen(story) => price == [5, 8, 11][@tower.braces[story]]
-    }
-  }
-
-  if @is_over() { return :refused(:season_over) }
-  match work {
-    :add_floor if @tower.height() == max_floors => :refused(:topped_out)
-    :add_floor if @is_too_late_to_let(Floor.just_built()) => :refused(:too_late_to_let)
-    :add_floor => :costs(floor_price(@tower.height()))
-    :stiffen(level) if level >= @tower.height() => :refused(:no_such_story)
-    :stiffen(level) if @tower.braces[level] == max_braces => :refused(:fully_braced)
-    :stiffen(level) => :costs(brace_price(@tower.braces[level]))
-  }
-}
-
-fn floor_price(level: Level) -> Int { 20 + 4 * level }
-
-fn brace_price(braces_before: Size) -> Int { 5 + 3 * braces_before }
-
-pub fn Game.buy(edit self, work: Work) {
-  claim never panics
-  claim succeeds == ((old self).quote(work) is :costs(price) and price <= old @coins)
-  claim if succeeds {
-    (old self).quote(work) is :costs(price) and @coins == old @coins - price
-  }
-
-  claim if fails { identical(self, old self) }
-
-  // Nothing is free, and building never earns coins.
-  claim if succeeds { @coins < old @coins }
-
-  // Nobody pays for a floor whose wait for tenants would outlast the season.
-  claim if succeeds and work is :add_floor {
-    @real.tenants.floors[old @tower.height()].lease is :vacant(wait)
-      and @ticks_played + wait < season_ticks
-  }
-
-  // Building evicts nobody, and doesn't make anyone's rent due again.
-  claim every story, home in old @real.tenants.floors { @real.tenants.floors[story] == home }
-
-  // Each tower gains an empty floor if one was bought. Nothing else about its tenants changes.
-  spec has_new_floor = succeeds and work is :add_floor
-  claim @real.tenants.is_extension_of(old @real.tenants, has_new_floor)
-  claim @ghost.tenants.is_extension_of(old @ghost.tenants, has_new_floor)
-  claim @pendulum == old @pendulum
-
-  // A floor's ten days start now.
-  claim if has_new_floor {
-    @tower.ticks_left_as_new(old @tower.height()) == 10 * ticks_per_day
-  }
-
-  // The player gets what was paid for, and no more.
-  claim if succeeds and work is :add_floor { @tower.braces == old @tower.braces + [0] }
-  claim if succeeds and work is :stiffen(story) {
-    @tower.braces[story] == (old @tower.braces)[story] + 1
-      and @tower.height() == (old @tower).height()
-      and every other, braces in old @tower.braces {
-        other == story or @tower.braces[other] == braces
-      }
-  }
-
-  cost = match @quote(work) {
-    :costs(coins) => coins
-    :refused(reason) => fail reason
-  }
-
-  if cost > @coins { fail Refusal.short_by(cost - @coins) }
-  @coins -= cost
-  match work {
-    :add_floor => {
-      @tower.add_floor()
-      @real.tenants.add_floor()
-      @ghost.tenants.add_floor()
-    }
-    :stiffen(level) => @tower.stiffen(level)
-  }
-}
-
-// Takes the top floor and its braces off both towers, and returns the coins that it gives back.
-pub fn Game.take_back(edit self) -> Int {
-  spec kept = old @tower.height() - 1
-
-  // It works on just a floor that was bought less than ten days ago, and is empty in both towers.
-  claim succeeds
-    == (not (old self).is_over()
-      and kept >= 5
-      and (old @tower).ticks_left_as_new(kept) > 0
-      and (old @real.tenants.floors)[kept].lease is :vacant(_)
-      and (old @ghost.tenants.floors)[kept].lease is :vacant(_))
-  claim if fails { identical(self, old self) }
-
-  // The player gets the price of that floor and its braces, and they're gone.
-  claim if succeeds {
-    result == 40 + 4 * (kept + 1 - 6) + [0, 5, 5 + 8, 5 + 8 + 11][(old @tower.braces)[kept]]
-      and @coins == old @coins + result
-      and @tower.braces == (old @tower.braces)[..kept]
-  }
-
-  // Nobody is turned out, and no rent or notice is lost.
-  claim @real.keeps_everyone_in(old @real) and @ghost.keeps_everyone_in(old @ghost)
-  claim @pendulum == old @pendulum
-
-  if @is_over() { fail Refusal.season_over }
-  top = @tower.height() - 1
-  if not @tower.is_new(top) { fail Refusal.no_new_floor }
-
-  // A floor can be let before it's ten days old, and only its motion may drive tenants out.
-  if @real.tenants.floors[top].is_occupied() { fail Refusal.has_tenants(top) }
-  if @ghost.tenants.floors[top].is_occupied() { fail Refusal.has_ghost_tenants(top) }
-
-  var refund = floor_price(top)
-  for braces_before in 0..@tower.braces[top] { refund += brace_price(braces_before) }
-  @coins += refund
-  @tower.remove_floor()
-  @real.tenants.remove_floor()
-  @ghost.tenants.remove_floor()
-  refund
-}
-
-// A floor that's taken back before the clock moves leaves no trace, and nor do its braces.
-pub fn taking_back_undoes_buying(game: Game, braces: Braces) -> ProofOnly<Bool> {
-  claim succeeds and result
-
-  var slipped = game
-  slipped.buy(:add_floor) catch _ { return proof_only(true) }
-  story = Work.stiffen(game.tower.height())
-  if braces >= 1 {
-    slipped.buy(story) catch _ {}
-  }
-
-  if braces >= 2 {
-    slipped.buy(story) catch _ {}
-  }
-
-  if braces >= 3 {
-    slipped.buy(story) catch _ {}
-  }
-
-  _ = slipped.take_back()
-  proof_only(identical(slipped, game))
-}
-
-// What a tower with these braces costs, at 20 + 4 * level for each floor. That counts the first
-// five too, which makes no difference to a change in the total.
-spec fn list_price(braces: [Braces]) -> Int {
-  20 * braces.size
-    + 2 * braces.size * (braces.size - 1)
-    + braces.sum(count => [0, 5, 5 + 8, 5 + 8 + 11][count])
 }
