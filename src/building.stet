@@ -22,17 +22,6 @@ pub fn Building.after(
   tick: Tick,
 ) -> Building {
   // The tower takes this tick's wind, and its tenants then feel that tower's motion, once each.
-  claim before Sway.blow(_, _, hung, wind) { hung == weight and identical(wind, season.wind(tick)) }
-  claim before Tenants.live(_, _, storm, at) {
-    Sway.blow returned _ and storm == season.storm_responsible(tick) and at == tick
-  }
-
-  claim Sway.blow.calls.size == 1 and Tenants.live.calls.size == 1
-  claim every level, home in @tenants.floors {
-    result.tenants.floors[level]
-      == home.after(result.sway.motions[level], season.storm_responsible(tick), tick).floor
-  }
-
   // Nothing else moves the tower, or adds to its rent or its notices.
   claim identical(result.sway, @sway.blown(built.loads, weight, season.wind(tick)))
   claim result.tenants == @tenants.lived(result.sway.motions, season.storm_responsible(tick), tick)

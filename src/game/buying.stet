@@ -38,44 +38,14 @@ fn brace_price(braces_before: Size) -> Int { 5 + 3 * braces_before }
 pub fn Game.buy(edit self, work: Work) {
   claim never panics
   claim succeeds == ((old self).quote(work) is :costs(price) and price <= old @coins)
-  claim if succeeds {
-    (old self).quote(work) is :costs(price) and @coins == old @coins - price
-  }
-
   claim if fails { identical(self, old self) }
 
-  // Nothing is free, and building never earns coins.
-  claim if succeeds { @coins < old @coins }
-
-  // Nobody pays for a floor whose wait for tenants would outlast the season.
-  claim if succeeds and work is :add_floor {
-    @real.tenants.floors[old @tower.height()].lease is :vacant(wait)
-      and @ticks_played + wait < season_ticks
+  // The player pays the price, which is never nothing, and gets that work and no more.
+  claim if succeeds {
+    (old self).quote(work) is :costs(price) and price > 0 and @coins == old @coins - price
   }
 
-  // Building evicts nobody, and doesn't make anyone's rent due again.
-  claim every story, home in old @real.tenants.floors { @real.tenants.floors[story] == home }
-
-  // Each tower gains an empty floor if one was bought. Nothing else about its tenants changes.
-  spec has_new_floor = succeeds and work is :add_floor
-  claim @real.tenants.is_extension_of(old @real.tenants, has_new_floor)
-  claim @ghost.tenants.is_extension_of(old @ghost.tenants, has_new_floor)
-  claim @pendulum == old @pendulum
-
-  // A floor's ten days start now.
-  claim if has_new_floor {
-    @tower.ticks_left_as_new(old @tower.height()) == 10 * ticks_per_day
-  }
-
-  // The player gets what was paid for, and no more.
-  claim if succeeds and work is :add_floor { @tower.braces == old @tower.braces + [0] }
-  claim if succeeds and work is :stiffen(story) {
-    @tower.braces[story] == (old @tower.braces)[story] + 1
-      and @tower.height() == (old @tower).height()
-      and every other, braces in old @tower.braces {
-        other == story or @tower.braces[other] == braces
-      }
-  }
+  claim if succeeds { @has_gained_just(work, old self) }
 
   cost = match @quote(work) {
     :costs(coins) => coins
@@ -95,6 +65,32 @@ pub fn Game.buy(edit self, work: Work) {
 }
 
 // The rest of this file is only for the claims.
+
+// This is the `earlier` game with the work done. Both towers gain an empty floor if that was the
+// work, and nothing else about their tenants changes, so building evicts nobody.
+spec fn Game.has_gained_just(self, work: Work, earlier: Game) -> Bool {
+  @real.tenants.is_extension_of(earlier.real.tenants, work is :add_floor)
+    and @ghost.tenants.is_extension_of(earlier.ghost.tenants, work is :add_floor)
+    and @pendulum == earlier.pendulum
+    and match work {
+      :add_floor => @has_new_floor_on(earlier.tower)
+      :stiffen(story) => @has_new_brace_on(earlier.tower, story)
+    }
+}
+
+// The floor is bare, its ten days start now, and its wait for tenants doesn't outlast the season.
+spec fn Game.has_new_floor_on(self, earlier: Tower) -> Bool {
+  @tower.braces == earlier.braces + [0]
+    and @tower.ticks_left_as_new(earlier.height()) == 10 * ticks_per_day
+    and @real.tenants.floors[earlier.height()].lease is :vacant(wait)
+    and @ticks_played + wait < season_ticks
+}
+
+spec fn Game.has_new_brace_on(self, earlier: Tower, story: Level) -> Bool {
+  story < @tower.height() == earlier.height() and every level, braces in earlier.braces {
+    @tower.braces[level] == braces + if level == story { 1 } else { 0 }
+  }
+}
 
 // What a tower with these braces costs, at 20 + 4 * level for each floor. That counts the first
 // five too, which makes no difference to a change in the total.
