@@ -80,8 +80,17 @@ pub fn Tower.add_floor(edit self) {
 // Its story goes with it, and so do any braces there.
 pub fn Tower.remove_floor(edit self) {
   require @is_new(@height() - 1)
+  claim @braces == (old @braces)[..old @braces.size - 1]
+
+  // Game claims this of every move. It's said here too, since Game.take_back's proof needs the
+  // help.
   claim every level in 0..@height() {
     @ticks_left_as_new(level) == (old self).ticks_left_as_new(level)
+  }
+
+  // A floor that goes in the moment that it came leaves no trace.
+  claim every earlier: Tower {
+    if (old self).has_just_risen_from(earlier) { identical(self, earlier) }
   }
 
   top = @height() - 1
@@ -94,6 +103,7 @@ pub fn Tower.remove_floor(edit self) {
 // Work that was bought at this very moment bears no load yet, so it just goes. Any other purchase
 // runs its course, and an opposite change follows it, so that no load ever turns sharply.
 fn reverse_change(edit changes: List<Change>, just_bought: Change) {
+  // The proof that `remove_floor` leaves no trace relies on this.
   claim if (old changes).last() == just_bought { changes == (old changes)[..old changes.size - 1] }
 
   if changes.find_last_where(change => change == just_bought) is some(at) {
@@ -105,6 +115,13 @@ fn reverse_change(edit changes: List<Change>, just_bought: Change) {
 
 pub fn Tower.stiffen(edit self, level: Level) {
   require level < @height(), @braces[level] < max_braces
+
+  // `taking_back_undoes_buying` relies on this.
+  claim every earlier: Tower {
+    if level == earlier.height() and (old self).has_just_risen_from(earlier) {
+      @has_just_risen_from(earlier)
+    }
+  }
 
   @brace_changes.push(Change.new(level, if @is_new(level) { :gentle } else { :brisk }))
   @braces[level] += 1
@@ -129,6 +146,7 @@ pub fn Tower.ticked(self) -> Tower {
 }
 
 fn a_tick_later(changes: [Change]) -> List<Change> {
+  // Tower.tick claims the same, and its proof needs this.
   claim every level in 0..max_floors {
     longest_left(result, level) == max(longest_left(changes, level) - 1, 0)
   }
@@ -210,6 +228,18 @@ fn Tower.bend(self, pushes: [F64]) -> List<F64> {
 // How much longer the floor at this level is new. Floors that stood there before it may have
 // changes left too, but those began no later than its own.
 pub spec fn Tower.ticks_left_as_new(self, level: Int) -> Int { longest_left(@floor_changes, level) }
+
+// This is the `earlier` tower with one more floor, and any braces on its story, all bought just
+// now.
+pub spec fn Tower.has_just_risen_from(self, earlier: Tower) -> Bool {
+  top = earlier.braces.size
+  if @braces.size != top + 1 { return false }
+  just_bought = Change.new(top, :gentle)
+  @braces[..top] == earlier.braces
+    and identical(@loads, earlier.loads)
+    and @floor_changes == earlier.floor_changes + [just_bought]
+    and @brace_changes == earlier.brace_changes + List.filled(@braces[top], just_bought)
+}
 
 spec fn longest_left(changes: [Change], level: Int) -> Int {
   changes.filter(change => change.level == level).map(change => change.ticks_left).max() else 0

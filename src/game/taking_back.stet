@@ -42,23 +42,22 @@ pub fn Game.take_back(edit self) -> Int {
   refund
 }
 
-// A floor that's taken back before the clock moves leaves no trace, and nor do its braces.
+// A floor that's taken back before the clock moves leaves no trace, and nor do its braces. This is
+// only here to be proved. It isn't a `proof fn`, since those can't make calls that edit.
 pub fn taking_back_undoes_buying(game: Game, braces: Braces) -> ProofOnly<Bool> {
   claim succeeds and result
 
   var slipped = game
   slipped.buy(:add_floor) catch _ { return proof_only(true) }
-  story = Work.stiffen(game.tower.height())
-  if braces >= 1 {
-    slipped.buy(story) catch _ {}
-  }
+  spec bare = slipped
+  top = game.tower.height()
+  for _ in 0..braces {
+    // A brace changes nothing but the new story and the coins.
+    invariant slipped.tower.has_just_risen_from(game.tower)
+    invariant identical(slipped, Game { ..bare, tower: slipped.tower, coins: slipped.coins })
+    invariant slipped.coins == bare.coins - [0, 5, 5 + 8, 5 + 8 + 11][slipped.tower.braces[top]]
 
-  if braces >= 2 {
-    slipped.buy(story) catch _ {}
-  }
-
-  if braces >= 3 {
-    slipped.buy(story) catch _ {}
+    slipped.buy(:stiffen(top)) catch _ {}
   }
 
   _ = slipped.take_back()
