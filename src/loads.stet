@@ -48,6 +48,9 @@ pub fn Loads.accelerations(self, forces: PerLevel) -> PerLevel {
   // Under the roof, each floor has a mass of 1, and nothing grips it.
   claim every level in 0..@lowest_roof { identical(result[level], forces[level]) }
 
+  // So has the roof, while no floor is coming or going.
+  claim if @lowest_roof == @highest_roof { identical(result[@highest_roof], forces[@highest_roof]) }
+
   // On the way down, each level hands part of its force and its mass to the one that it grips.
   var totals = forces, masses = [1.0; max_floors]
   for level in reverse @lowest_roof + 1..@highest_roof + 1 {

@@ -95,6 +95,17 @@ fn Sway.step(edit self, loads: Loads, weight: Pendulum?, wind: F64) {
     identical(@speeds[level], (old @speeds)[level] + gains[level] * step_seconds)
   }
 
+  // While no floor is coming or going, each one speeds up by just the force on it, even the roof.
+  claim if loads.lowest_roof == loads.highest_roof {
+    every level in 0..loads.highest_roof + 1 {
+      identical(
+        @speeds[level],
+        (old @speeds)[level]
+          + force_on(level, old @offsets, old @speeds, loads, wind, pull) * step_seconds,
+      )
+    }
+  }
+
   claim every level in loads.highest_roof + 1..max_floors {
     identical(@speeds[level], @speeds[loads.highest_roof])
   }

@@ -162,6 +162,11 @@ fn a_tick_later(changes: [Change]) -> List<Change> {
 
 // What's standing, less the part of each change that's still to come.
 fn loads_of(braces: [Braces], floor_changes: [Change], brace_changes: [Change]) -> Loads {
+  // While no floor is coming or going, the only roof is the top floor.
+  claim if floor_changes.is_empty() and braces.size > 0 {
+    result.lowest_roof == result.highest_roof == braces.size - 1
+  }
+
   var shares = [0.0; max_floors], stiffnesses = [bare_stiffness; max_floors]
   for level, count in braces {
     shares[level] = 1.0
