@@ -6,6 +6,7 @@ import ./building { Building }
 import ./calendar
 import ./chances
 import ./game { Game }
+import ./keys { is_typed }
 import ./storm_log
 import ./tower { max_floors }
 import ./weather { StormId }
@@ -34,6 +35,8 @@ const instructions = """
        storm, to try again. You have three second chances a season.
   """
 
+type Answer = yes | no
+
 pub fn show(edit app: App, page: Page) {
   match page {
     :help => help(edit app)
@@ -46,31 +49,46 @@ pub fn show(edit app: App, page: Page) {
   }
 }
 
-fn box(title: Str, width: Size, keys: Str, children: fn()) {
+// Every page is drawn in this. A dialog hides the keys outside it, so `q` is handled here.
+fn box(edit app: App, title: Str, width: Size, hints: Str, children: fn(edit App)) {
   ui.dialog(title, title, width: :fixed(width), gap: 1, () => {
-    children()
-    ui.label(keys, style: prompt, align: :center)
+    children(edit app)
+    ui.label(hints, style: prompt, align: :center)
+    if is_typed("q") {
+      if app.page is :summary { ui.quit() } else { app.page = :confirm_quit }
+    }
   })
 }
 
-fn handle_leaving(edit app: App) {
-  if ui.is_pressed(:enter) or ui.is_pressed(:escape) or ui.is_pressed(:char(' ')) {
-    app.close_page()
-  }
+// Shows a question, and returns its answer if that has just been given.
+fn ask(edit app: App, title: Str, width: Size, question: Str, hints: Str) -> Answer? {
+  var given: Answer? = none
+  box(edit app, title, width, hints, (edit _) => {
+    ui.label(question, align: :center)
+    given = typed_answer()
+  })
 
-  if ui.is_pressed(:char('q')) { app.page = :confirm_quit }
+  given
+}
+
+fn typed_answer() -> Answer? {
+  if is_typed("y") { :yes } else if is_typed("n") or ui.is_pressed(:escape) { :no } else { none }
+}
+
+fn handle_closing(edit app: App) {
+  if ui.is_pressed(:enter) or ui.is_pressed(:escape) or is_typed(" ") { app.close_page() }
 }
 
 fn help(edit app: App) {
-  box("Storm season {app.seed}", 76, "Press Enter to play", () => {
+  box(edit app, "Storm season {app.seed}", 76, "Press Enter to play", (edit state) => {
     ui.text(instructions)
-    handle_leaving(edit app)
+    handle_closing(edit state)
   })
 }
 
 fn notices(edit app: App) {
   lines = app.game.real.tenants.notices.map(notice => words.notice(notice, app.game.weather))
-  box("Notices, newest first", 76, "↑↓ scroll   Enter close", () => {
+  box(edit app, "Notices, newest first", 76, "↑↓ scroll   Enter close", (edit state) => {
     if lines.is_empty() {
       ui.label("Nobody has left.")
     } else {
@@ -79,91 +97,85 @@ fn notices(edit app: App) {
       })
     }
 
-    handle_leaving(edit app)
+    handle_closing(edit state)
   })
 }
 
 fn log(edit app: App, picked: StormId, was_refused: Bool) {
-  box("Storm log", 80, "↑↓ pick a storm   b go back   Enter close", () => {
-    storm_log.show(app.game, app.chances.last_tries, picked)
+  box(edit app, "Storm log", 80, "↑↓ pick a storm   b go back   Enter close", (edit state) => {
+    storm_log.show(state.game, state.chances.last_tries, picked)
     if was_refused {
       ui.label(words.chances_left(0), style: Style { color: :red, bold: true })
     } else {
-      ui.label("Second chances left: {app.chances.left()}")
+      ui.label("Second chances left: {state.chances.left()}")
     }
 
-    if ui.is_pressed(:up) and picked > 0 { app.page = :log(picked - 1, was_refused) }
-    if ui.is_pressed(:down) and picked + 1 < app.game.arrivals.size {
-      app.page = :log(picked + 1, was_refused)
+    if ui.is_pressed(:up) and picked > 0 { state.page = :log(picked - 1, was_refused) }
+    if ui.is_pressed(:down) and picked + 1 < state.game.arrivals.size {
+      state.page = :log(picked + 1, was_refused)
     }
 
-    if ui.is_pressed(:char('b')) { app.ask_to_go_back(picked) }
-    handle_leaving(edit app)
+    if is_typed("b") { state.ask_to_go_back(picked) }
+    handle_closing(edit state)
   })
 }
 
 fn confirm_going_back(edit app: App, storm: StormId) {
   date = calendar.date(chances.return_tick(app.game.weather, storm))
   question = "Go back to {date}, five days before {app.game.weather.storms[storm].name}?"
-  box("Second chance", 52, "y go back   n return to the log", () => {
-    ui.label(question, align: :center)
-
-    if ui.is_pressed(:char('y')) { app.go_back(storm) }
-    if ui.is_pressed(:char('n')) or ui.is_pressed(:escape) {
-      app.page = :log(storm, was_refused: false)
-    }
-
-    if ui.is_pressed(:char('q')) { app.page = :confirm_quit }
-  })
+  match ask(edit app, "Second chance", 52, question, "y go back   n return to the log") {
+    some(:yes) => app.go_back(storm)
+    some(:no) => app.page = :log(storm, was_refused: false)
+    none => {}
+  }
 }
 
 fn confirm_next_season(edit app: App) {
-  box("Next season", 62, "y next season   n return to the summary", () => {
-    ui.label("Start the next season? You can still go back in this one.", align: :center)
-
-    if ui.is_pressed(:char('y')) { app = app.next_season() }
-    if ui.is_pressed(:char('n')) or ui.is_pressed(:escape) { app.close_page() }
-    if ui.is_pressed(:char('q')) { app.page = :confirm_quit }
-  })
+  question = "Start the next season? You can still go back in this one."
+  match ask(edit app, "Next season", 62, question, "y next season   n return to the summary") {
+    some(:yes) => app = app.next_season()
+    some(:no) => app.close_page()
+    none => {}
+  }
 }
 
 fn confirm_quit(edit app: App) {
-  box("Quit?", 40, "y quit   n keep playing", () => {
-    ui.label("This tower won't be saved.", align: :center)
-    handle_quit_answer(edit app)
-  })
+  answer = ask(edit app, "Quit?", 40, "This tower won't be saved.", "y quit   n keep playing")
+  handle_quit_answer(edit app, answer)
 }
 
 // The same question, for a terminal that's too small for the game.
 pub fn confirm_quit_without_box(edit app: App) {
   ui.text("Quit? y quit, n keep playing. This tower won't be saved.")
-  handle_quit_answer(edit app)
+  handle_quit_answer(edit app, typed_answer())
 }
 
-fn handle_quit_answer(edit app: App) {
-  if ui.is_pressed(:char('y')) { ui.quit() }
-  if ui.is_pressed(:char('n')) or ui.is_pressed(:escape) { app.close_page() }
+fn handle_quit_answer(edit app: App, answer: Answer?) {
+  match answer {
+    some(:yes) => ui.quit()
+    some(:no) => app.close_page()
+    none => {}
+  }
 }
 
 fn summary(edit app: App) {
-  keys = "Enter next season   r replay   n notices   l log   q quit"
-  box("Season {app.seed} is over", 62, keys, () => {
-    ui.text(verdict(app.game), style: Style { bold: true }, align: :center)
+  hints = "Enter next season   r replay   n notices   l log   q quit"
+  box(edit app, "Season {app.seed} is over", 62, hints, (edit state) => {
+    ui.text(verdict(state.game), style: Style { bold: true }, align: :center)
     ui.column(() => {
       ui.label("                Occupied      Notices    Rent paid", style: Style { dim: true })
-      score_line("Your tower", app.game.real)
-      score_line("Ghost tower", app.game.ghost)
+      score_line("Your tower", state.game.real)
+      score_line("Ghost tower", state.game.ghost)
     })
 
-    if app.chances.used > 0 {
-      ui.label("Second chances used: {app.chances.used} of {chances.per_season}")
+    if state.chances.used > 0 {
+      ui.label("Second chances used: {state.chances.used} of {chances.per_season}")
     }
 
-    if ui.is_pressed(:enter) { app.ask_for_next_season() }
-    if ui.is_pressed(:char('r')) { app = app.same_season() }
-    if ui.is_pressed(:char('n')) { app.page = :notices }
-    if ui.is_pressed(:char('l')) { app.open_log() }
-    if ui.is_pressed(:char('q')) { ui.quit() }
+    if ui.is_pressed(:enter) { state.ask_for_next_season() }
+    if is_typed("r") { state = state.same_season() }
+    if is_typed("n") { state.page = :notices }
+    if is_typed("l") { state.open_log() }
   })
 }
 

@@ -4,6 +4,7 @@ import extra/tui { Run, Style }
 import ./app { App }
 import ./calendar
 import ./dashboard
+import ./keys { is_typed }
 import ./pages
 import ./scene
 import ./words
@@ -73,8 +74,6 @@ fn handle_keys(edit app: App) {
   if is_typed("?") { app.page = :help }
   if is_typed("q") { app.page = :confirm_quit }  // It's right next to a and s.
 }
-
-fn is_typed(any_of: Str) -> Bool { any_of.char_list().any(key => ui.is_pressed(:char(key))) }
 
 fn header(app: App) {
   game = app.game
