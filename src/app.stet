@@ -11,11 +11,14 @@ const fast_forward_ticks = 4
 
 pub data News { text: Text, is_bad: Bool, until: Int, refusal: Refusal? = none }
 
+// `was_refused` is set once the player has tried to go back with no chances left.
+pub data OpenLog { picked: StormId, was_refused: Bool = false }
+
 // The clock stops while a page is open.
 pub type Page =
   | help
   | notices
-  | log(picked: StormId, was_refused: Bool)
+  | log(OpenLog)
   | confirm_going_back(StormId)
   | confirm_next_season
   | confirm_quit
@@ -38,8 +41,8 @@ pub fn App.next_season(self) -> App { App { ..App.new(@seed +% 1), page: none } 
 
 pub fn App.same_season(self) -> App { App { ..App.new(@seed), page: none } }
 
-// Moves on from the summary, but asks first if the season could still be saved.
-pub fn App.ask_for_next_season(edit self) {
+// Starts the next season, but asks first if this one could still be saved.
+pub fn App.leave_summary(edit self) {
   claim if not (old @game).is_won() and (old @chances).left() > 0 {
     identical(self, App { ..old self, page: :confirm_next_season })
   } else {
@@ -58,12 +61,20 @@ pub fn App.close_page(edit self) {
 }
 
 pub fn App.open_log(edit self) {
-  @page = :log(max(@game.arrivals.size - 1, 0), was_refused: false)
+  @page = :log(OpenLog { picked: max(@game.arrivals.size - 1, 0) })
+}
+
+pub fn App.pick_earlier_storm(edit self) {
+  if edit @page is some(:log(log)) and log.picked > 0 { log.picked -= 1 }
+}
+
+pub fn App.pick_later_storm(edit self) {
+  if edit @page is some(:log(log)) and log.picked + 1 < @game.arrivals.size { log.picked += 1 }
 }
 
 pub fn App.ask_to_go_back(edit self, storm: StormId) {
   if @chances.left() == 0 {
-    @page = :log(storm, was_refused: true)
+    @page = :log(OpenLog { picked: storm, was_refused: true })
   } else if storm < @game.arrivals.size {
     @page = :confirm_going_back(storm)
   }

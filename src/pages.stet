@@ -1,7 +1,7 @@
 // The pages that open over the game, and their keys.
 import extra/term_ui as ui
 import extra/tui { Style }
-import ./app { App, Page }
+import ./app { App, OpenLog, Page }
 import ./building { Building }
 import ./calendar
 import ./chances
@@ -41,7 +41,7 @@ pub fn show(edit app: App, page: Page) {
   match page {
     :help => help(edit app)
     :notices => notices(edit app)
-    :log(picked, was_refused) => log(edit app, picked, was_refused)
+    :log(open) => log(edit app, open)
     :confirm_going_back(storm) => confirm_going_back(edit app, storm)
     :confirm_next_season => confirm_next_season(edit app)
     :confirm_quit => confirm_quit(edit app)
@@ -101,21 +101,18 @@ fn notices(edit app: App) {
   })
 }
 
-fn log(edit app: App, picked: StormId, was_refused: Bool) {
+fn log(edit app: App, open: OpenLog) {
   box(edit app, "Storm log", 80, "↑↓ pick a storm   b go back   Enter close", (edit state) => {
-    storm_log.show(state.game, state.chances.last_tries, picked)
-    if was_refused {
+    storm_log.show(state.game, state.chances.last_tries, open.picked)
+    if open.was_refused {
       ui.label(words.chances_left(0), style: Style { color: :red, bold: true })
     } else {
       ui.label("Second chances left: {state.chances.left()}")
     }
 
-    if ui.is_pressed(:up) and picked > 0 { state.page = :log(picked - 1, was_refused) }
-    if ui.is_pressed(:down) and picked + 1 < state.game.arrivals.size {
-      state.page = :log(picked + 1, was_refused)
-    }
-
-    if is_typed("b") { state.ask_to_go_back(picked) }
+    if ui.is_pressed(:up) { state.pick_earlier_storm() }
+    if ui.is_pressed(:down) { state.pick_later_storm() }
+    if is_typed("b") { state.ask_to_go_back(open.picked) }
     handle_closing(edit state)
   })
 }
@@ -125,7 +122,7 @@ fn confirm_going_back(edit app: App, storm: StormId) {
   question = "Go back to {date}, five days before {app.game.weather.storms[storm].name}?"
   match ask(edit app, "Second chance", 52, question, "y go back   n return to the log") {
     some(:yes) => app.go_back(storm)
-    some(:no) => app.page = :log(storm, was_refused: false)
+    some(:no) => app.page = :log(OpenLog { picked: storm })
     none => {}
   }
 }
@@ -172,7 +169,7 @@ fn summary(edit app: App) {
       ui.label("Second chances used: {state.chances.used} of {chances.per_season}")
     }
 
-    if ui.is_pressed(:enter) { state.ask_for_next_season() }
+    if ui.is_pressed(:enter) { state.leave_summary() }
     if is_typed("r") { state = state.same_season() }
     if is_typed("n") { state.page = :notices }
     if is_typed("l") { state.open_log() }

@@ -262,6 +262,8 @@ test "three chances can be spent, and each undoes the keys pressed after the las
   expect screen.log_lines().map(line => line.last_bytes(4)).join("") == " 61% 66% 54% 65%"
   refusal = screen.press("b")
   expect refusal.contains("No second chances left.") and screen.press("y") == refusal
+  expect screen.press(up).contains("No second chances left.") and screen.picked() == "Cosmo"
+  expect screen.press(down) == refusal
 }
 
 test "going back undoes later tuning, and keeps earlier tuning" {
