@@ -1,15 +1,11 @@
 // The state of the interface around a game. It knows nothing of keys or the screen.
-import ./calendar { ticks_per_day }
 import ./chances { Chances }
-import ./game { Game, Refusal, Work }
+import ./game { Game, Work }
+import ./news { Event, News, is_fresh }
 import ./tower { Level }
 import ./weather { StormId }
-import ./words
 
-const news_ticks = 5 * ticks_per_day
 const fast_forward_ticks = 4
-
-pub data News { text: Text, is_bad: Bool, until: Int, refusal: Refusal? = none }
 
 // `was_refused` is set once the player has tried to go back with no chances left.
 pub data OpenLog { picked: StormId, was_refused: Bool = false }
@@ -86,7 +82,7 @@ pub fn App.go_back(edit self, storm: StormId) {
   @is_paused = true
   @is_fast = false
   @page = none
-  @announce("Back to {calendar.date(@game.now())}. {words.chances_left(@chances.left())}")
+  @announce(:went_back(@game.now(), @chances.left()))
 }
 
 // Moves the game on by one beat of the screen's timer.
@@ -96,41 +92,37 @@ pub fn App.advance(edit self) {
   for _ in 0..(if @is_fast { fast_forward_ticks } else { 1 }) { @chances.tick(edit @game) }
 
   if @game.is_over() { @page = :summary }
-  if @news is some(shown) and @game.now() >= shown.until { @news = none }
-
-  // A refusal from the end of April mustn't go on promising a rent day in May.
-  if edit @news is some(shown) and shown.refusal is some(reason) {
-    shown.text = words.refusal(reason, @game.now())
-  }
-
-  rent = @game.real.tenants.rent_paid - rent_before
-  if @game.real.tenants.notices[notices_before..].last() is some(notice) {
-    @announce(words.notice(notice, @game.weather), is_bad: true)
-  } else if rent > 0 and not @has_fresh_notice() {
-    @announce("Rent comes in: {words.coins(rent)}.")
-  }
+  if @tenants_news(rent_before, notices_before) is some(event) { @announce(event) }
 }
 
-// Late rent comes in just after a storm, and mustn't push a notice off the screen unread.
-fn App.has_fresh_notice(self) -> Bool {
-  @game.real.tenants.notices.last() is some(notice) and @game.now() < notice.tick + news_ticks
+// What's worth telling of the player's tenants, since their totals were these.
+fn App.tenants_news(self, rent_before: Int, notices_before: Size) -> Event? {
+  roll = @game.real.tenants
+  if roll.notices.last() is some(notice) {
+    if roll.notices.size > notices_before { return :notice(notice) }
+
+    // Late rent comes in just after a storm, and mustn't push a notice off the screen unread.
+    if is_fresh(notice.tick, @game.now()) { return none }
+  }
+
+  if roll.rent_paid > rent_before { :rent(roll.rent_paid - rent_before) } else { none }
 }
 
 pub fn App.buy(edit self, work: Work) {
-  @game.buy(work) catch reason { return @refuse(reason) }
+  @game.buy(work) catch reason { return @announce(:refused(reason)) }
 
-  period = words.seconds(@game.tower.rhythm().period)
+  period = @game.tower.rhythm().period
   @announce(match work {
-    :add_floor => "Floor {@game.tower.height()} is up. The tower's rhythm slows to {period}."
-    :stiffen(level) => "Story {level + 1} is stiffer. The tower's rhythm quickens to {period}."
+    :add_floor => :built(@game.tower.height() - 1, period)
+    :stiffen(level) => :stiffened(level, period)
   })
 }
 
 pub fn App.take_back(edit self) {
-  number = @game.tower.height()
-  refund = @game.take_back() catch reason { return @refuse(reason) }
+  top = @game.tower.height() - 1
+  refund = @game.take_back() catch reason { return @announce(:refused(reason)) }
   @selected = min(@selected, @game.tower.height() - 1)
-  @announce("Floor {number} is taken back. You get {words.coins(refund)}.")
+  @announce(:took_back(top, refund))
 }
 
 pub fn App.select_above(edit self) {
@@ -141,10 +133,9 @@ pub fn App.select_below(edit self) {
   if @selected > 0 { @selected -= 1 }
 }
 
-fn App.refuse(edit self, reason: Refusal) {
-  @announce(words.refusal(reason, @game.now()), is_bad: true, refusal: reason)
+// What the news line shows now.
+pub fn App.headline(self) -> Event? {
+  if @news is some(latest) and is_fresh(latest.since, @game.now()) { latest.event } else { none }
 }
 
-fn App.announce(edit self, take text: Text, is_bad: Bool = false, refusal: Refusal? = none) {
-  @news = News { text, is_bad, until: @game.now() + news_ticks, refusal }
-}
+fn App.announce(edit self, event: Event) { @news = News { event, since: @game.now() } }

@@ -2,10 +2,14 @@
 import ./calendar { ticks_per_day }
 import ./helpers { moment, neglect }
 import ./screen { paused_at, started, up }
+import ./words
+
+// The words on the news line, if any, without drawing the screen.
+fn App.news_text(self) -> Text? { @headline().map(event => words.news(event, @game)) }
 
 // Returns whether the news says that the player is short, and checks how it goes on.
 fn check_shortfall(app: App) -> Bool {
-  (_, some(rest)) = (app.news?.text else "").cut_text(" short.") else return false
+  (_, some(rest)) = (app.news_text() else "").cut_text(" short.") else return false
   is_may = calendar.date(app.game.now()).starts_with("May")
   expect rest == if is_may { "" } else { " Rent is due on the 1st." }
   true
@@ -53,7 +57,7 @@ test "late rent doesn't push a notice off the screen" {
   screen.neglect_until(notices: each(1..=15))
   for _ in 0..4 * ticks_per_day {
     screen.app.advance()
-    expect screen.app.news is some(news) and news.text.contains("We're leaving.")
+    expect screen.app.news_text() is some(text) and text.contains("We're leaving.")
   }
 }
 
@@ -68,14 +72,14 @@ test "the news tells of the player's own rent and notices, and never the ghost's
     earned = app.game.real.tenants.rent_paid - before.real.tenants.rent_paid
     latest = app.game.real.tenants.notices.last()
     if latest is some(notice) and latest != before.real.tenants.notices.last() {
-      expect app.news?.text == words.notice(notice, app.game.weather)
+      expect app.news_text() == words.notice(notice, app.game.weather)
     } else if earned == 0 {
       expect app.news is none
       if app.game.ghost.tenants.rent_paid > before.ghost.tenants.rent_paid { ghost_only_rents += 1 }
     } else if latest is some(notice) and app.game.now() < notice.tick + 5 * ticks_per_day {
       expect app.news is none
     } else {
-      expect app.news?.text == "Rent comes in: {earned} coins."
+      expect app.news_text() == "Rent comes in: {earned} coins."
     }
   }
 

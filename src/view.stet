@@ -88,9 +88,9 @@ fn header(app: App) {
 }
 
 fn news_line(app: App) {
-  news = app.news else return ui.label("")
-  ui.label(" {news.text}", style: Style {
-    color: if news.is_bad { :red } else { :green },
+  event = app.headline() else return ui.label("")
+  ui.label(" {words.news(event, app.game)}", style: Style {
+    color: if event.is_bad() { :red } else { :green },
     bold: true,
   })
 }

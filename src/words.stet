@@ -2,6 +2,7 @@
 import ./calendar
 import ./floor { Floor }
 import ./game { Game, Refusal }
+import ./news { Event }
 import ./pendulum { Adjustment, Pendulum }
 import ./recorder { comfort_limit }
 import ./sway { Motion }
@@ -32,7 +33,21 @@ pub fn notice(given: Notice, season: Weather) -> Text {
   "{calendar.date(given.tick)}, floor {given.level + 1}: \"{reason}\""
 }
 
-pub fn refusal(reason: Refusal, now: calendar.Tick) -> Text {
+pub fn news(event: Event, season: Game) -> Text {
+  match event {
+    :built(level, period) =>
+      "Floor {level + 1} is up. The tower's rhythm slows to {seconds(period)}."
+    :stiffened(level, period) =>
+      "Story {level + 1} is stiffer. The tower's rhythm quickens to {seconds(period)}."
+    :took_back(level, refund) => "Floor {level + 1} is taken back. You get {coins(refund)}."
+    :refused(reason) => refusal(reason, season.now())
+    :went_back(tick, chances) => "Back to {calendar.date(tick)}. {chances_left(chances)}"
+    :rent(amount) => "Rent comes in: {coins(amount)}."
+    :notice(given) => notice(given, season.weather)
+  }
+}
+
+fn refusal(reason: Refusal, now: calendar.Tick) -> Text {
   match reason {
     :season_over => "The season is over."
     :topped_out => "The tower is topped out at {max_floors} floors. Now keep them full!"
