@@ -34,8 +34,8 @@
 - A floor feels steady while its motion is within a hundredth of gravity and earlier queasiness has
   worn off, which takes about a quiet week from the brink of leaving.
 - Floor 1 pays 5 coins a month, and each floor above pays one more. Rent falls due on the 1st, and
-  new tenants pay the whole month when they move in. Queasy tenants hold it back until the floor
-  feels steady, and leave without paying if the month ends without a steady moment.
+  new tenants pay the whole month when they move in. Those who leave with their rent held back
+  never pay it.
 - A storm answers for all motion until the next one arrives, even motion that I caused. The first
   also answers for the opening calm. Of two that did equal harm, a notice names the later.
 - A new floor stands empty for 7 days and an abandoned one for 40, and then until it feels steady.

@@ -57,6 +57,16 @@ table key_for(action: Action) -> Str {
 
 // All of the keys
 
+test "the example in README.md runs as shown" {
+  var screen = started(seed: 1)
+  expect screen.wait(1).contains("Rent comes in: 35 coins.")
+  expect screen.news_after(" a") == "Floor 6 is up. The tower's rhythm slows to 1.30 s."
+  expect screen.has_line("5/6 occupied 25 coins")
+  expect screen.has_line("Swings too fast: lengthen it →")
+  _ = screen.press(right.repeat(6))
+  expect screen.has_line("Length 0.52 m") and screen.has_line("In tune")
+}
+
 test "each key makes its one move in the game, and nothing else does" (actions: List<Action>) {
   set_time_limit(120s)
   var screen = started()
