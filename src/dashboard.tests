@@ -4,6 +4,8 @@ import ./helpers { after_stillness, moment, neglect, neglected, wait }
 import ./pendulum { Adjustment }
 import ./tower { max_floors }
 
+type LastWeeks = Int where 0 <= it <= 45 * calendar.ticks_per_day
+
 // The dashboard's lines, with single spaces between their words.
 fn lines_shown(season: Game, selected: Level, rows: Size = 40) -> List<Text> {
   var session = ui.Session.new((width + 2, rows))
@@ -18,6 +20,21 @@ fn lines_under(title: Str, lines: [Text]) -> [Text] {
 }
 
 fn percent_of_limit(home: Floor) -> Int { home.recorder.felt / 100 }
+
+// The tag for this work ends in a price that buying it then takes, or in -- if it can't be bought.
+fn check_tag(edit season: Game, work: Work, tag: Str) {
+  coins_before = season.coins
+  season.buy(work) catch reason {
+    match reason {
+      :short_by(amount) => expect tag.ends_with(" {coins_before + amount} coins")
+      else => expect tag.ends_with(" --")
+    }
+
+    return
+  }
+
+  expect tag.ends_with(" {coins_before - season.coins} coins")
+}
 
 test "the floor report is about the player's own floor, with the ghost's motion beside it" {
   set_time_limit(120s)
@@ -40,8 +57,6 @@ test "the floor report is about the player's own floor, with the ghost's motion 
 
   expect differences == Set.of(["tenants", "rent", "motion"])
 }
-
-type LastWeeks = Int where 0 <= it <= 45 * calendar.ticks_per_day
 
 test "a floor says that it's too late to let just when it can't get tenants" (
   seed: Int,
@@ -90,21 +105,6 @@ test "a notice is listed with the storm that it blames, even if a later one is b
   })
 
   expect frame.text().trim() == "Floor 7 blames Cosmo       Dec 5"
-}
-
-// The tag for this work ends in a price that buying it then takes, or in -- if it can't be bought.
-fn check_tag(edit season: Game, work: Work, tag: Str) {
-  coins_before = season.coins
-  season.buy(work) catch reason {
-    match reason {
-      :short_by(amount) => expect tag.ends_with(" {coins_before + amount} coins")
-      else => expect tag.ends_with(" --")
-    }
-
-    return
-  }
-
-  expect tag.ends_with(" {coins_before - season.coins} coins")
 }
 
 test "every price that's shown is the price that's asked" {

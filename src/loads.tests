@@ -1,6 +1,11 @@
 import ./tower { Braces, Tower }
 
+const rounding = 1e-12
+
 type Pause = Int where 0 <= it <= 200
+
+// Two of these last five seconds at most. Nothing rings as slowly, even on the longest cable.
+type HalfSwing = Int where 1 <= it <= 50
 
 // Shows the loads of each tick, while a tower is built up or taken down to each height in turn. As
 // in the game, only new floors come down.
@@ -15,8 +20,6 @@ fn watch_loads(steps: [(Level, Pause)], look: fn(Loads)) {
     }
   }
 }
-
-const rounding = 1e-12
 
 test "a share changes by under a hundredth a tick, and the pendulum is always hung once" (
   steps: List<(Level, Pause)>,
@@ -49,9 +52,6 @@ test "each level's force goes into its own mass and the two grips on it" (
     }
   })
 }
-
-// Two of these last five seconds at most. Nothing rings as slowly, even on the longest cable.
-type HalfSwing = Int where 1 <= it <= 50
 
 // Floor 6 is rebuilt at the start of each half of a round, with that many braces, or else left off.
 test "no load follows what comes and goes at a rhythm that the tower could ring at" (

@@ -2,35 +2,17 @@ import extra/tui { Color, Run }
 import ./app { App }
 import ./helpers { build_to, neglect, neglected, wait }
 
+// One row of a tower, as a player sees it. Its wall is in eighths of a column.
+data Slab { wall: Int, front: Text, ink: Color }
+
+// Something that has moved by `meters`, and how far it's drawn from where it rests.
+data Sighting { meters: F64, drawn: Int }
+
 fn picture(season: Game) -> Text {
   var frame = Frame.new((46, 21))
   draw(edit frame, season, 2)
   frame.text()
 }
-
-test "both towers show their tenants and their braces" {
-  var season = Game.new(1)
-  season.buy(:stiffen(2))
-  expect picture(season).count("^_^") == 10
-  row = picture(season).lines().first_where(line => line.contains("3▸")) else panic("no selection")
-  expect row.count("/▪▪ ^_^ ▪▪\\") == 2
-}
-
-test "a neglected tower has empty floors, and leans in the wind" {
-  drawn = picture(neglected(1, 4300))
-  expect drawn.contains("▫▫     ▫▫")
-  expect eighths[1..].any(edge => drawn.contains(edge))
-}
-
-test "it can be drawn at any size" (columns: u8, rows: u8) {
-  var frame = Frame.new((Int(columns), Int(rows)))
-  draw(edit frame, neglected(1, 400), 0)
-}
-
-test "only the real tower has a penthouse" { expect picture(Game.new(1)).count("╭") == 1 }
-
-// One row of a tower, as a player sees it. Its wall is in eighths of a column.
-data Slab { wall: Int, front: Text, ink: Color }
 
 // Finds the solid runs in a row, from left to right.
 fn slabs(row: [Run]) -> List<Slab> {
@@ -63,6 +45,32 @@ fn expected_front(home: Floor) -> Str {
   }
 }
 
+// Whatever has moved further is drawn at least as far.
+fn is_one_scale(sightings: [Sighting]) -> Bool {
+  sightings.sorted_by(sighting => sighting.meters).map(sighting => sighting.drawn).is_sorted()
+}
+
+test "both towers show their tenants and their braces" {
+  var season = Game.new(1)
+  season.buy(:stiffen(2))
+  expect picture(season).count("^_^") == 10
+  row = picture(season).lines().first_where(line => line.contains("3▸")) else panic("no selection")
+  expect row.count("/▪▪ ^_^ ▪▪\\") == 2
+}
+
+test "a neglected tower has empty floors, and leans in the wind" {
+  drawn = picture(neglected(1, 4300))
+  expect drawn.contains("▫▫     ▫▫")
+  expect eighths[1..].any(edge => drawn.contains(edge))
+}
+
+test "it can be drawn at any size" (columns: u8, rows: u8) {
+  var frame = Frame.new((Int(columns), Int(rows)))
+  draw(edit frame, neglected(1, 400), 0)
+}
+
+test "only the real tower has a penthouse" { expect picture(Game.new(1)).count("╭") == 1 }
+
 test "each tower shows its own tenants, floor by floor" {
   set_time_limit(120s)
   var app = App.new(1), pairs = Set<(Text, Text)>()
@@ -82,14 +90,6 @@ test "each tower shows its own tenants, floor by floor" {
   // Each of the four fronts was seen on each tower while the other showed something else.
   expect Set.of(pairs.map(pair => pair.0)).size == 4
   expect Set.of(pairs.map(pair => pair.1)).size == 4
-}
-
-// Something that has moved by `meters`, and how far it's drawn from where it rests.
-data Sighting { meters: F64, drawn: Int }
-
-// Whatever has moved further is drawn at least as far.
-fn is_one_scale(sightings: [Sighting]) -> Bool {
-  sightings.sorted_by(sighting => sighting.meters).map(sighting => sighting.drawn).is_sorted()
 }
 
 test "each tower is drawn with its own sway, and both to one scale" {
