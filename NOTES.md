@@ -42,7 +42,7 @@
 - An empty floor says "Too late to let" from the moment that it couldn't be let before the season
   ends, however still it stayed, even if it's only its queasiness that can't wear off in time. So
   does every floor that's empty when the season is over.
-- The ghost gets every floor and brace. It has tenants of its own, whose rent is only a comparison.
+- The ghost has tenants of its own, whose rent is only a comparison.
 
 ### Building and tuning
 - I start with five floors and 30 coins. The sixth floor costs 40, and each after it costs 4 more. A

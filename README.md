@@ -69,7 +69,8 @@ error.
 - Both towers have the same floors and braces, and get the same wind, which no move can change. The
   pendulum acts only by pulling on the top of yours.
 - While no floor is coming or going, each floor, including the top one, speeds up by just the forces
-  on it. Buying or taking back doesn't move either tower at that instant.
+  on it. That those forces are right for what you've built is only tested.
+- Buying or taking back doesn't move either tower at that instant.
 - Tenants leave only because of their own floor's motion, and never while it feels steady. Each
   departure gives one notice, for the storm that did most to make them queasy.
 - An occupied floor pays once a month, and only while it feels steady. You get every coin of your
@@ -79,7 +80,8 @@ error.
 - Taking back works just when the season is in play and the top floor is less than ten days old and
   empty in both towers. It returns just the price of that floor and its braces.
 - The log has just the storms that have arrived. Going back restores the whole game as it was saved
-  five days before a storm, at most three times.
+  five days before a storm, at most three times. That the screen's clock makes those saves is only
+  tested.
 - You win just when the season ends with tenants on all 16 of your floors.
 
 ## What's only tested

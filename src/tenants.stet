@@ -63,7 +63,8 @@ pub fn Tenants.live(edit self, motions: [Motion; max_floors], storm: StormId, ti
   claim @rent_paid == old @rent_paid + rent_from(old @floors, motions, storm, tick, @floors.size)
   claim @notices == old @notices + notices_from(old @floors, motions, storm, tick, @floors.size)
 
-  // No storm after this one gains any blame.
+  // No storm after this one gains any blame. The claims above imply it, but it steadies the proof
+  // of Game.tick.
   claim every count in storm + 1..storm_count + 1 {
     if (old self).blame_only_first(count) { @blame_only_first(count) }
   }

@@ -63,6 +63,7 @@ pub fn Tower.height(self) -> Size { @braces.size }
 
 // A floor is new until it has taken up all of its load.
 pub fn Tower.is_new(self, level: Level) -> Bool {
+  require level < @height()
   claim result == (@ticks_left_as_new(level) > 0)
 
   @floor_changes.any(change => change.level == level)
@@ -82,8 +83,7 @@ pub fn Tower.remove_floor(edit self) {
   require @is_new(@height() - 1)
   claim @braces == (old @braces)[..old @braces.size - 1]
 
-  // Game claims this of every move. It's said here too, since Game.take_back's proof needs the
-  // help.
+  // Game claims this of every move. It's here too, since it speeds up Game.take_back's proof.
   claim every level in 0..@height() {
     @ticks_left_as_new(level) == (old self).ticks_left_as_new(level)
   }

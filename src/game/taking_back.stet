@@ -43,7 +43,7 @@ pub fn Game.take_back(edit self) -> Int {
 }
 
 // A floor that's taken back before the clock moves leaves no trace, and nor do its braces. This is
-// only here to be proved. It isn't a `proof fn`, since those can't make calls that edit.
+// only here to be proved. It's a function, since a claim can't make calls that edit.
 pub fn taking_back_undoes_buying(game: Game, braces: Braces) -> ProofOnly<Bool> {
   claim succeeds and result
 
