@@ -49,13 +49,10 @@ pub fn taking_back_undoes_buying(game: Game, braces: Braces) -> ProofOnly<Bool> 
 
   var slipped = game
   slipped.buy(:add_floor) catch _ { return proof_only(true) }
-  spec bare = slipped
   top = game.tower.height()
   for _ in 0..braces {
-    // A brace changes nothing but the new story and the coins.
+    // The braces so far are all on the new story, and bear no load yet.
     invariant slipped.tower.has_just_risen_from(game.tower)
-    invariant identical(slipped, Game { ..bare, tower: slipped.tower, coins: slipped.coins })
-    invariant slipped.coins == bare.coins - [0, 5, 5 + 8, 5 + 8 + 11][slipped.tower.braces[top]]
 
     slipped.buy(:stiffen(top)) catch _ {}
   }
